@@ -25,6 +25,12 @@ pub type Message =
   | accepted(Proposal)
   // Turns down a `prepare` or an `accept`, because of a promise to a newer ballot.
   | refused(promised: Ballot)
+  | confirmed(Cab)
+
+// Everyone includes the sender.
+pub type Audience = everyone | one(NodeId)
+
+pub data Outgoing { to: Audience, message: Message }
 
 pub fn is_majority(count: Size, node_count: Size) -> Bool { 2 * count > node_count }
 

@@ -1,0 +1,87 @@
+import ./samples { ballot, proposal }
+
+fn to_all(message: Message) -> Outgoing { Outgoing { to: :everyone, message } }
+
+fn Node.restarted(self) -> Node { Node(@id, @node_count, @saved) }
+
+test "a proposer needs a majority of promises, and then of acceptances" {
+  var node = Node(0, 3, Saved {})
+  red = proposal(1, 0, "red")
+  expect node.propose("red") == to_all(:prepare(red.ballot, "red"))
+  expect node.receive(0, :promise(red.ballot, none)) is none
+  expect node.receive(2, :promise(red.ballot, none)) == to_all(:accept(red))
+  expect node.receive(1, :accepted(red)) is none
+  expect node.saved.confirmed is none
+  expect node.receive(2, :accepted(red)) == to_all(:confirmed("red"))
+  expect node.saved.confirmed == "red"
+}
+
+test "the cab from the highest ballot is carried forward, in whatever order it's heard" {
+  var reports: List<Proposal?> = [proposal(2, 1, "green"), proposal(2, 3, "blue"), none]
+  reports.swap(0, each(0..3))
+  reports.swap(1, each(1..3))
+  var node = Node(0, 5, Saved { last_round: 2 })
+  _ = node.propose("red")
+  expect node.receive(1, :promise(ballot(3, 0), reports[0])) is none
+  expect node.receive(2, :promise(ballot(3, 0), reports[1])) is none
+  expect node.receive(3, :promise(ballot(3, 0), reports[2]))
+    == to_all(:accept(proposal(3, 0, "blue")))
+}
+
+test "a repeated answer counts once" {
+  var node = Node(0, 3, Saved {})
+  red = proposal(1, 0, "red")
+  _ = node.propose("red")
+  for _ in 0..3 { expect node.receive(1, :promise(red.ballot, none)) is none }
+  expect node.receive(2, :promise(red.ballot, none)) == to_all(:accept(red))
+  for _ in 0..3 { expect node.receive(1, :accepted(red)) is none }
+}
+
+test "an answer to an earlier ballot doesn't count" {
+  var node = Node(0, 3, Saved { last_round: 1 })
+  _ = node.propose("red")
+  for from in 0..3 {
+    expect node.receive(from, :promise(ballot(1, 0), none)) is none
+  }
+
+  for from in 0..2 { _ = node.receive(from, :promise(ballot(2, 0), none)) }
+  expect node.phase is :accepting(_)
+  for from in 0..3 {
+    expect node.receive(from, :accepted(proposal(1, 0, "red"))) is none
+  }
+}
+
+test "a restarted node never reuses a ballot" {
+  var node = Node(0, 3, Saved {})
+  _ = node.propose("red")
+  node = node.restarted()
+  expect node.phase is :idle
+  expect node.propose("blue") == to_all(:prepare(ballot(2, 0), "blue"))
+}
+
+test "a restarted node keeps its promise, and what it accepted" {
+  var node = Node(0, 3, Saved {})
+  _ = node.receive(1, :accept(proposal(1, 1, "red")))
+  _ = node.receive(2, :prepare(ballot(4, 2), "blue"))
+  node = node.restarted()
+  expect node.receive(1, :accept(proposal(3, 1, "red")))?.message == :refused(ballot(4, 2))
+  expect node.receive(1, :prepare(ballot(5, 1), "red"))?.message
+    == :promise(ballot(5, 1), proposal(1, 1, "red"))
+}
+
+test "the next ballot beats the one that a refusal named" {
+  var node = Node(0, 3, Saved {})
+  _ = node.receive(1, :refused(ballot(7, 2)))
+  expect node.propose("red") == to_all(:prepare(ballot(8, 0), "red"))
+}
+
+test "a node that knows the cab tells any later proposer" {
+  var node = Node(0, 3, Saved {})
+  _ = node.receive(1, :confirmed("red"))
+  node = node.restarted()
+  answer = Outgoing { to: :one(2), message: :confirmed("red") }
+  expect node.propose("blue") is none
+  expect node.receive(2, :prepare(ballot(9, 2), "blue")) == answer
+  expect node.receive(2, :accept(proposal(9, 2, "red"))) == answer
+  expect node.receive(2, :confirmed("red")) is none
+}
