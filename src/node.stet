@@ -28,6 +28,8 @@ pub type Node {
   pub readonly phase: Phase = :idle,
   // The highest round that a refusal has named, which the next ballot has to beat.
   rival_round: Int = 0,
+  is_asked: Bool = false,
+  retries: Int = 0,
 }
 
 // Starts a node from what it saved, which is `Saved {}` the first time.
@@ -46,11 +48,33 @@ pub fn Node.propose(edit self, cab: Cab) -> Outgoing? {
   Outgoing { to: :everyone, message: :prepare(ballot, cab) }
 }
 
+// Someone wants to know the ride's cab. A node that doesn't know it asks the others until it does.
+pub fn Node.ask(edit self) -> Outgoing? {
+  if @saved.confirmed is not none { return none }
+  @is_asked = true
+  Outgoing { to: :everyone, message: :inquire }
+}
+
+// While this is true, the node needs a timer that calls `retry`.
+pub fn Node.is_waiting(self) -> Bool {
+  @saved.confirmed is none and (@saved.wanted is not none or @is_asked)
+}
+
+// The least time to wait before the next `retry`. It grows without a limit, so that it outlasts a
+// ballot on any steady network, but only linearly, so that a long outage ends in a short wait.
+pub fn Node.patience(self, first_wait: Duration) -> Duration { first_wait * (@retries + 1) }
+
+pub fn Node.retry(edit self) -> Outgoing? {
+  if not @is_waiting() { return none }
+  @retries += 1
+  if @saved.wanted is some(cab) { @propose(cab) } else { @ask() }
+}
+
 pub fn Node.receive(edit self, from: NodeId, message: Message) -> Outgoing? {
   require from < @node_count
 
   if @saved.confirmed is some(cab) {
-    if message is not :prepare(_, _) | :accept(_) { return none }
+    if message is not :prepare(_, _) | :accept(_) | :inquire { return none }
     return Outgoing { to: :one(from), message: :confirmed(cab) }
   }
 
@@ -73,6 +97,7 @@ pub fn Node.receive(edit self, from: NodeId, message: Message) -> Outgoing? {
       @confirm(cab)
       none
     }
+    :inquire => none
   }
 }
 

@@ -85,3 +85,34 @@ test "a node that knows the cab tells any later proposer" {
   expect node.receive(2, :accept(proposal(9, 2, "red"))) == answer
   expect node.receive(2, :confirmed("red")) is none
 }
+
+test "a node that has only heard of a ride takes it over, even after a restart" {
+  var node = Node(0, 3, Saved {})
+  expect not node.is_waiting() and node.retry() is none
+  heard = each(Message.prepare(ballot(4, 2), "blue"), Message.accept(proposal(4, 2, "blue")))
+  _ = node.receive(2, heard)
+  node = node.restarted()
+  expect node.retry() == to_all(:prepare(ballot(5, 0), "blue"))
+}
+
+test "a node waits longer after each retry, and stops once it knows the cab" {
+  var node = Node(0, 3, Saved {})
+  _ = node.propose("red")
+  for round in 1..=3 {
+    expect node.patience(100ms) == 100ms * round
+    expect node.retry() == to_all(:prepare(ballot(round + 1, 0), "red"))
+  }
+
+  _ = node.receive(1, :confirmed("blue"))
+  expect not node.is_waiting() and node.retry() is none
+}
+
+test "a node that's asked about a ride inquires until it's told" {
+  var node = Node(0, 3, Saved {})
+  expect node.ask() == to_all(:inquire)
+  expect node.retry() == to_all(:inquire)
+  expect node.receive(2, :inquire) is none
+  _ = node.receive(1, :confirmed("red"))
+  expect node.ask() is none
+  expect node.receive(2, :inquire) == Outgoing { to: :one(2), message: :confirmed("red") }
+}

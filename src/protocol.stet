@@ -26,6 +26,8 @@ pub type Message =
   // Turns down a `prepare` or an `accept`, because of a promise to a newer ballot.
   | refused(promised: Ballot)
   | confirmed(Cab)
+  // Asks whether the ride has a confirmed cab. Only a node that knows of one answers.
+  | inquire
 
 // Everyone includes the sender.
 pub type Audience = everyone | one(NodeId)
