@@ -1,0 +1,186 @@
+// Reads a scenario: the nodes, and the rides and faults that they meet. README.md has the format.
+import time
+import ./network { Chance, Change, Delay }
+import ./protocol { Cab, NodeId }
+
+const default_first_wait = 100ms
+const default_time_to_settle = 1h
+
+pub type Ride = Text
+
+pub type Action =
+  | propose(node: NodeId, ride: Ride, cab: Cab)
+  | ask(node: NodeId, ride: Ride)
+  | crash(NodeId)
+  | restart(NodeId)
+  | network(Change)
+
+// `text` is the action as the engineer wrote it.
+pub data Event { at: Duration, action: Action, line_number: Int, text: Text }
+
+pub type Scenario {
+  pub readonly nodes: List<Text>,
+  pub readonly events: List<Event>,  // These are in order of time.
+  pub readonly first_wait: Duration,
+  pub readonly end: Duration,
+}
+
+pub data Invalid { line_number: Int, reason: Text }
+
+// What's wrong with the line that's being read.
+type Mistake { reason: Text }
+
+type Draft {
+  nodes: Set<Text> = Set(),
+  events: List<Event> = [],
+  first_wait: Duration? = none,
+  end: Duration? = none,
+}
+
+const nodes_come_first = "a scenario begins with its nodes, as in: nodes a b c"
+
+pub fn parse(source: Str) -> Scenario {
+  var draft = Draft {}
+  for index, line in source.lines() {
+    line_number = index + 1
+    (content, _) = line.cut('#')
+    draft.read_line(content.words().list(), line_number) catch mistake {
+      fail Invalid { line_number, reason: mistake.reason }
+    }
+  }
+
+  if draft.nodes.is_empty() { fail Invalid { line_number: 1, reason: nodes_come_first } }
+  draft.events.sort_by(event => event.at)
+  end = draft.end else ((draft.events.last()?.at else 0s) + default_time_to_settle)
+  first_wait = draft.first_wait else default_first_wait
+  scenario = Scenario { nodes: draft.nodes.keys(), events: draft.events, first_wait, end }
+  scenario.check_timeline()
+  scenario
+}
+
+// Refuses an event that couldn't happen, since skipping it would leave a fault untested.
+fn Scenario.check_timeline(self) {
+  var is_up = List.filled(@nodes.size, true), rides = Set<Ride>()
+  for event in @events {
+    if event.action is :propose(_, ride, _) { rides.add(ride) }
+  }
+
+  for event in @events {
+    if event.at >= @end { fail event.invalid("the run ends at {@end}") }
+    match event.action {
+      :propose(id, _, _) | :ask(id, _) | :crash(id) if not is_up[id] => {
+        fail event.invalid("{@nodes[id]} is down at {event.at}")
+      }
+      :restart(id) if is_up[id] => fail event.invalid("{@nodes[id]} isn't down at {event.at}")
+      :ask(_, ride) if not rides.has(ride) => fail event.invalid("no cab is proposed for {ride}")
+      :crash(id) => is_up[id] = false
+      :restart(id) => is_up[id] = true
+      :propose(_, _, _) | :ask(_, _) | :network(_) => {}
+    }
+  }
+}
+
+fn Event.invalid(self, reason: Str) -> Invalid { Invalid { line_number: @line_number, reason } }
+
+fn Draft.read_line(edit self, words: [Str], line_number: Int) {
+  if words.any(word => word.char_list().any(char => char.is_unsafe_to_print())) {
+    fail Mistake { reason: "the line has a control character" }
+  }
+
+  match words {
+    [] => {}
+    ["nodes", _, ..] if @nodes.is_empty() => for name in words[1..] { @add_node(name) }
+    _ if @nodes.is_empty() => fail Mistake { reason: nodes_come_first }
+    ["retry", wait] if @first_wait is none => @first_wait = read_wait(wait)
+    ["end", at] if @end is none => @end = read_time(at)
+    ["nodes", ..] | ["retry", _] | ["end", _] => fail Mistake { reason: "{words[0]} is set twice" }
+    ["at", at, _, ..] => {
+      text = words[2..].join(" ")
+      @events.push(Event { at: read_time(at), action: @read_action(words[2..]), line_number, text })
+    }
+    else => fail Mistake { reason: "expected one of: at TIME EVENT, retry TIME, end TIME" }
+  }
+}
+
+fn Draft.add_node(edit self, name: Str) {
+  if name.has('|') { fail Mistake { reason: "a node's name can't contain |" } }
+  if not @nodes.add(name) { fail Mistake { reason: "{name} is named twice" } }
+}
+
+fn Draft.read_action(self, words: [Str]) -> Action {
+  match words {
+    ["propose", node, ride, cab] => :propose(@read_node(node), ride, cab)
+    ["ask", node, ride] => :ask(@read_node(node), ride)
+    ["crash", node] => :crash(@read_node(node))
+    ["restart", node] => :restart(@read_node(node))
+    ["split", ..] if words.any(word => word.has('|')) =>
+      :network(:split(@read_sides(words[1..].join(" "))))
+    ["heal"] => :network(:heal)
+    ["loss", percent] => :network(:loss(read_chance(percent)))
+    ["repeat", percent] => :network(:repeat(read_chance(percent)))
+    ["delay", exact] => :network(:delay(read_delay(exact, exact)))
+    ["delay", shortest, longest] => :network(:delay(read_delay(shortest, longest)))
+    else => fail Mistake { reason: "expected {usage(words[0])}" }
+  }
+}
+
+table usage(verb: Str) -> Str {
+  "propose" => "propose NODE RIDE CAB"
+  "ask"     => "ask NODE RIDE"
+  "crash"   => "crash NODE"
+  "restart" => "restart NODE"
+  "split"   => "split NODES | NODES"
+  "heal"    => "nothing after heal"
+  "loss"    => "loss PERCENT"
+  "repeat"  => "repeat PERCENT"
+  "delay"   => "delay TIME, or delay SHORTEST LONGEST"
+  else      => "propose, ask, crash, restart, split, heal, loss, repeat or delay"
+}
+
+fn Draft.read_node(self, name: Str) -> NodeId {
+  @nodes.position(name) else fail Mistake { reason: "there's no node called {name}" }
+}
+
+// Reads a split such as "a b | c", and returns each node's side.
+fn Draft.read_sides(self, text: Str) -> List<Int> {
+  var sides = Map<NodeId, Int>()
+  for side, names in text.split('|').list() {
+    for name in names.words() {
+      if sides.put(@read_node(name), side) is not none {
+        fail Mistake { reason: "{name} is named twice" }
+      }
+    }
+  }
+
+  @nodes.map(name => {
+    sides.get(@read_node(name)) else fail Mistake { reason: "{name} is on no side of the split" }
+  })
+}
+
+fn read_time(word: Str) -> Duration {
+  if time.parse_duration(word) is some(duration) and duration >= 0s { return duration }
+  fail Mistake { reason: "expected a time such as 250ms or 2s, but found {word}" }
+}
+
+fn read_wait(word: Str) -> Duration {
+  wait = read_time(word)
+  if wait == 0s {
+    fail Mistake { reason: "the wait before a retry can't be zero" }
+  }
+
+  wait
+}
+
+fn read_delay(first: Str, second: Str) -> Delay {
+  (shortest, longest) = (read_time(first), read_time(second))
+  if shortest > longest { fail Mistake { reason: "the shortest delay comes first" } }
+  Delay { shortest, longest }
+}
+
+fn read_chance(word: Str) -> Chance {
+  if word.strip_suffix("%")?.to_float() is some(percent) and 0.0 <= percent <= 100.0 {
+    return percent / 100.0
+  }
+
+  fail Mistake { reason: "expected 0% to 100%, but found {word}" }
+}

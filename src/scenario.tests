@@ -1,0 +1,79 @@
+fn problem(source: Str) -> Text {
+  _ = parse(source) catch invalid { return "{invalid.line_number}: {invalid.reason}" }
+  "no problem"
+}
+
+test "reads every kind of line" {
+  scenario = parse("""
+    # A comment
+    nodes a b c
+    retry 1s
+    end 2m
+
+    at 0s delay 1ms 2ms
+    at 0s delay 3ms
+    at 0s loss 12.5%
+    at 0s repeat 100%  # Another
+    at 1s propose b airport red
+    at 2s split a c|b
+    at 3s heal
+    at 4s crash c
+    at 5s restart c
+    at 6s ask c airport
+    """)
+  expect scenario.nodes == ["a", "b", "c"]
+  expect scenario.first_wait == 1s and scenario.end == 2m
+  expect scenario.events.map(event => event.action) == [
+    :network(:delay(Delay { shortest: 1ms, longest: 2ms })),
+    :network(:delay(Delay { shortest: 3ms, longest: 3ms })),
+    :network(:loss(0.125)),
+    :network(:repeat(1.0)),
+    :propose(1, "airport", "red"),
+    :network(:split([0, 1, 0])),
+    :network(:heal),
+    :crash(2),
+    :restart(2),
+    :ask(2, "airport"),
+  ]
+}
+
+test "events are put in order of time, and ties stay as they were written" {
+  scenario = parse("nodes a\nat 2s crash a\nat 2s restart a\nat 1s heal")
+  expect scenario.events.map(event => event.text) == ["heal", "crash a", "restart a"]
+  expect scenario.end == 2s + 1h
+}
+
+test problem {
+  ""                                        => "1: {nodes_come_first}"
+  "\nat 0s heal"                            => "2: {nodes_come_first}"
+  "nodes"                                   => "1: {nodes_come_first}"
+  "nodes a a"                               => "1: a is named twice"
+  "nodes a|b"                               => "1: a node's name can't contain |"
+  "nodes a\u{1b}"                           => "1: the line has a control character"
+  "nodes a\nnodes b"                        => "2: nodes is set twice"
+  "nodes a\nend 1s\nend 2s"                 => "3: end is set twice"
+  "nodes a\nend 1s\nat 1s heal"             => "3: the run ends at 1s"
+  "nodes a\nat 2s propose a zoo red\nat 1s crash a" => "2: a is down at 2s"
+  "nodes a\nat 1s crash a\nat 2s ask a zoo" => "3: a is down at 2s"
+  "nodes a\nat 1s crash a\nat 2s crash a"   => "3: a is down at 2s"
+}
+
+fn line_problem(line: Str) -> Text { problem("nodes a b c\n{line}").trim_prefix("2: ") }
+
+test line_problem {
+  "heal"                  => "expected one of: at TIME EVENT, retry TIME, end TIME"
+  "retry 0s"              => "the wait before a retry can't be zero"
+  "at -1s heal"           => "expected a time such as 250ms or 2s, but found -1s"
+  "at 5 heal"             => "expected a time such as 250ms or 2s, but found 5"
+  "at 1s propose a zoo"   => "expected propose NODE RIDE CAB"
+  "at 1s ask a zoo"       => "no cab is proposed for zoo"
+  "at 1s crash d"         => "there's no node called d"
+  "at 1s restart a"       => "a isn't down at 1s"
+  "at 1s split a b c"     => "expected split NODES | NODES"
+  "at 1s split a | b"     => "c is on no side of the split"
+  "at 1s split a b | b c" => "b is named twice"
+  "at 1s loss 101%"       => "expected 0% to 100%, but found 101%"
+  "at 1s loss nan%"       => "expected 0% to 100%, but found nan%"
+  "at 1s repeat 0.5"      => "expected 0% to 100%, but found 0.5"
+  "at 1s delay 2s 1s"     => "the shortest delay comes first"
+}
