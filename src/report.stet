@@ -1,12 +1,14 @@
 // Describes a run for the engineer.
 import unicode
-import ./simulator { RideState, Simulation }
+import ./simulator { Answer, RideState, Simulation }
 
-// A table of the cab that each ride got.
+// A table of the cab that each ride got, and then the answer to each `ask`.
 pub fn summary(ended: Simulation) -> Text {
   var rows: List<List<Text>> = [["ride", "cab", "confirmed at", "known to"]]
   for name, ride in ended.rides { rows.push(ride_row(name, ride, ended.scenario.nodes)) }
-  unicode.format_table(rows, [])
+  cabs = unicode.format_table(rows, [])
+  answers = answer_lines(ended)
+  if answers.is_empty() { cabs } else { "{cabs}\n{answers}" }
 }
 
 fn ride_row(name: Str, ride: RideState, names: [Text]) -> List<Text> {
@@ -14,6 +16,26 @@ fn ride_row(name: Str, ride: RideState, names: [Text]) -> List<Text> {
   confirmed_at = ride.confirmed_at else panic("the first confirmation is always timed")
   informed = ride.agreement.nodes.filter(node => node.saved.confirmed == cab)
   [name, cab, timestamp(confirmed_at), informed.map(node => names[node.id]).join(" ")]
+}
+
+fn answer_lines(ended: Simulation) -> Text {
+  var lines = ""
+  for name, ride in ended.rides {
+    for question in ride.questions {
+      asked = "asked {ended.scenario.nodes[question.node]} about {name}"
+      lines.add("{asked} at {timestamp(question.asked_at)}: {answer_text(question.answer)}\n")
+    }
+  }
+
+  lines
+}
+
+fn answer_text(answer: Answer) -> Text {
+  match answer {
+    :pending => "no answer"
+    :given(cab, at) => "{cab}, at {timestamp(at)}"
+    :crashed(at) => "no answer, since it crashed at {timestamp(at)}"
+  }
 }
 
 fn timestamp(at: Duration) -> Text { "{at.seconds()}.{(at.ms() % 1000).zero_pad(3)}s" }

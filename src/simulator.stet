@@ -2,7 +2,7 @@
 import random { Rng }
 import ./agreement { Agreement, Input, PacketId }
 import ./network { Network, random_duration }
-import ./protocol { NodeId }
+import ./protocol { Cab, NodeId }
 import ./scenario { Event, Ride, Scenario }
 
 // A ride's position in `Simulation.rides`.
@@ -23,15 +23,26 @@ fn is_sooner(first: Scheduled, second: Scheduled) -> Bool {
   (first.at, first.id) < (second.at, second.id)
 }
 
+pub type Answer = pending | given(cab: Cab, at: Duration) | crashed(at: Duration)
+
+pub data Question { node: NodeId, asked_at: Duration, answer: Answer = :pending }
+
 pub type RideState {
   pub readonly agreement: Agreement,
   pub readonly confirmed_at: Duration? = none,
+  pub readonly questions: List<Question> = [],
   // Each node's retry timer. A `time_out` that isn't listed here was lost in a crash.
   timers: List<TaskId?>,
 }
 
 fn RideState.new(node_count: Size) -> RideState {
   RideState { agreement: Agreement(node_count), timers: List.filled(node_count, none) }
+}
+
+fn RideState.answer(edit self, node: NodeId, answer: Answer) {
+  for edit question in @questions {
+    if question.node == node and question.answer is :pending { question.answer = answer }
+  }
 }
 
 pub type Simulation {
@@ -83,10 +94,13 @@ fn Simulation.schedule(edit self, wait: Duration, take task: Task) -> ignorable 
 fn Simulation.play(edit self, event: Event) {
   match event.action {
     :propose(node, ride, cab) => @step(@find_or_add(ride), node, :propose(cab))
-    :ask(node, ride) => @step(@find_or_add(ride), node, :ask)
+    :ask(node, ride) => @ask(@find_or_add(ride), node)
     :crash(node) => {
       @is_up[node] = false
-      for _, edit ride in @rides { ride.timers[node] = none }
+      for _, edit ride in @rides {
+        ride.timers[node] = none
+        ride.answer(node, :crashed(@now))
+      }
     }
     :restart(node) => {
       @is_up[node] = true
@@ -98,6 +112,14 @@ fn Simulation.play(edit self, event: Event) {
 
 fn Simulation.find_or_add(edit self, ride: Ride) -> RideId {
   @rides.position_or_insert(ride, RideState(@scenario.nodes.size))
+}
+
+fn Simulation.ask(edit self, ride_id: RideId, node: NodeId) {
+  edit ride = @rides.value_at(ride_id)
+  known = ride.agreement.nodes[node].saved.confirmed
+  answer: Answer = if known is some(cab) { :given(cab, @now) } else { :pending }
+  ride.questions.push(Question { node, asked_at: @now, answer })
+  @step(ride_id, node, :ask)
 }
 
 fn Simulation.deliver(edit self, ride_id: RideId, packet_id: PacketId, to: NodeId) {
@@ -114,9 +136,11 @@ fn Simulation.time_out(edit self, ride_id: RideId, node: NodeId, timer: TaskId) 
 
 fn Simulation.step(edit self, ride_id: RideId, node: NodeId, input: Input) {
   edit ride = @rides.value_at(ride_id)
+  knew_cab = ride.agreement.nodes[node].saved.confirmed is not none
   sent = ride.agreement.step(node, input)
-  if ride.confirmed_at is none and ride.agreement.nodes[node].saved.confirmed is not none {
-    ride.confirmed_at = @now
+  if not knew_cab and ride.agreement.nodes[node].saved.confirmed is some(cab) {
+    ride.confirmed_at = ride.confirmed_at else @now
+    ride.answer(node, :given(cab, @now))
   }
 
   if sent is some(packet_id) { @send(ride_id, packet_id) }
