@@ -5,12 +5,14 @@ import io
 import system
 import ./report
 import ./scenario
-import ./simulator
+import ./simulator { Simulation }
+import ./tracing
 
 // Plays a scenario of rides and faults on simulated dispatch nodes, and prints each ride's cab.
 data Options {
   file: cli.File?,  // the scenario, which is otherwise read from standard input
   seed: Int = 1,    // picks the delays, losses and retry times
+  trace: Bool,      // print every event and message too
 }
 
 Options is cli.Cli { file as "FILE" }
@@ -26,12 +28,23 @@ fn main() -> u8 {
     return complain(bad_input, "line {e.line_number}: {e.reason}")
   }
 
-  ended = simulator.run(script, options.seed)
-  io.with_stdout(add => add(report.summary(ended))) catch e {
+  var run = Simulation(script, options.seed)
+  play(edit run, options.trace) catch e {
     return complain(output_was_lost, "the output is incomplete: {e}")
   }
 
-  if ended.rides.any((_, ride) => ride.agreement.cab() is none) { some_ride_is_waiting } else { 0 }
+  if run.rides.any((_, ride) => ride.agreement.cab() is none) { some_ride_is_waiting } else { 0 }
+}
+
+fn play(edit run: Simulation, is_traced: Bool) {
+  io.with_stdout(add => {
+    while run.advance() {
+      if is_traced { add(tracing.latest_lines(run)) }
+    }
+
+    if is_traced { add("\n") }
+    add(report.summary(run))
+  })
 }
 
 fn read_source(file: cli.File?) -> Text {

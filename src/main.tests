@@ -62,3 +62,58 @@ test "exits with 2 for a scenario that it can't use" with scenarios {
       == refusal("line 2: there's no node called b")
   })
 }
+
+test "a trace shows a proposer carrying another's cab forward" with scenarios {
+  input = """
+    nodes a b
+    at 0s delay 10ms
+    at 0s propose a zoo red
+    at 25ms propose b zoo blue
+    """
+  stdout = """
+    0.000s  delay 10ms
+    0.000s  propose a zoo red
+    0.000s    zoo: a -> a prepare 1.a
+    0.000s    zoo: a -> a promise 1.a
+    0.010s    zoo: a -> b prepare 1.a
+    0.020s    zoo: b -> a promise 1.a
+    0.020s    zoo: a -> a accept 1.a red
+    0.020s    zoo: a -> a accepted 1.a red
+    0.025s  propose b zoo blue
+    0.025s    zoo: b -> b prepare 2.b
+    0.025s    zoo: b -> b promise 2.b
+    0.030s    zoo: a -> b accept 1.a red
+    0.035s    zoo: b -> a prepare 2.b
+    0.040s    zoo: b -> a refused, having promised 2.b
+    0.045s    zoo: a -> b promise 2.b, having accepted 1.a red
+    0.045s    zoo: b -> b accept 2.b red
+    0.045s    zoo: b -> b accepted 2.b red
+    0.055s    zoo: b -> a accept 2.b red
+    0.065s    zoo: a -> b accepted 2.b red
+    0.065s    zoo: b confirms red
+    0.065s    zoo: b -> b confirmed red
+    0.075s    zoo: b -> a confirmed red
+    0.075s    zoo: a confirms red
+
+    ride  cab  confirmed at  known to
+    zoo   red  0.065s        a b
+
+    """
+  with_tool(() => {
+    expect run_command("--trace", input: input) == CommandResult { stdout }
+  })
+}
+
+test "a trace says why a message didn't arrive, and who retried" with scenarios {
+  (fault, remark) = each(
+    ("loss 100%", "(lost)"),
+    ("split a | b", "(lost to the split)"),
+    ("crash b", "(lost, as the node is down)"),
+  )
+  input = "nodes a b\nend 250ms\nat 0s {fault}\nat 0s propose a zoo red"
+  with_tool(() => {
+    stdout = run_command("--trace", input: input).stdout
+    expect stdout.contains("zoo: a -> b prepare 1.a {remark}\n")
+    expect stdout.contains("zoo: a retries\n")
+  })
+}

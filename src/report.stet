@@ -38,4 +38,4 @@ fn answer_text(answer: Answer) -> Text {
   }
 }
 
-fn timestamp(at: Duration) -> Text { "{at.seconds()}.{(at.ms() % 1000).zero_pad(3)}s" }
+pub fn timestamp(at: Duration) -> Text { "{at.seconds()}.{(at.ms() % 1000).zero_pad(3)}s" }

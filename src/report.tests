@@ -1,3 +1,4 @@
+import ./samples { run }
 import ./scenario { parse }
 
 test "a question is answered once its node knows, unless the node crashes first" {
@@ -17,7 +18,7 @@ test "a question is answered once its node knows, unless the node crashes first"
     at 6s propose a pier blue
     at 7s ask c pier
     """)
-  expect summary(simulator.run(scenario, 1)) == """
+  expect summary(run(scenario, 1)) == """
     ride  cab   confirmed at  known to
     zoo   red   1.040s        a b c
     pier  blue  6.040s        a b

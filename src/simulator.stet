@@ -1,12 +1,12 @@
 // Plays a scenario in simulated time. Every choice comes from the seed, so a run can be repeated.
 import random { Rng }
-import ./agreement { Agreement, Input, PacketId }
+import ./agreement { Agreement, Input, Packet, PacketId }
 import ./network { Network, random_duration }
 import ./protocol { Cab, NodeId }
 import ./scenario { Event, Ride, Scenario }
 
 // A ride's position in `Simulation.rides`.
-type RideId = Int
+pub type RideId = Int
 
 // Tasks are numbered as they're scheduled, and those due at the same time run in that order.
 type TaskId = Int
@@ -45,10 +45,20 @@ fn RideState.answer(edit self, node: NodeId, answer: Answer) {
   }
 }
 
+pub type Fate = delivered | lost | cut_off | receiver_down
+
+// Something that happened, for a trace.
+pub type Note =
+  | played(Event)
+  | carried(ride: RideId, packet: Packet, to: NodeId, fate: Fate)
+  | retried(ride: RideId, node: NodeId)
+  | learned(ride: RideId, node: NodeId, cab: Cab)
+
 pub type Simulation {
   pub readonly scenario: Scenario,
   pub readonly now: Duration = 0s,
   pub readonly rides: Map<Ride, RideState> = Map(),
+  pub readonly notes: List<Note> = [],  // These are from the latest `advance`.
   is_up: List<Bool>,
   network: Network = Network(),
   rng: Rng,
@@ -63,14 +73,9 @@ pub fn Simulation.new(scenario: Scenario, seed: Int) -> Simulation {
   simulation
 }
 
-pub fn run(scenario: Scenario, seed: Int) -> Simulation {
-  var simulation = Simulation(scenario, seed)
-  while simulation.advance() {}
-  simulation
-}
-
 // Does the next thing that's due. Returns false if the run is over.
 pub fn Simulation.advance(edit self) -> Bool {
+  @notes.clear()
   next = @queue.pop(is_sooner) else return false
   if next.at >= @scenario.end { return false }
   @now = next.at
@@ -92,6 +97,7 @@ fn Simulation.schedule(edit self, wait: Duration, take task: Task) -> ignorable 
 }
 
 fn Simulation.play(edit self, event: Event) {
+  @notes.push(:played(event))
   match event.action {
     :propose(node, ride, cab) => @step(@find_or_add(ride), node, :propose(cab))
     :ask(node, ride) => @ask(@find_or_add(ride), node)
@@ -123,14 +129,23 @@ fn Simulation.ask(edit self, ride_id: RideId, node: NodeId) {
 }
 
 fn Simulation.deliver(edit self, ride_id: RideId, packet_id: PacketId, to: NodeId) {
-  from = @rides.value_at(ride_id).agreement.packets[packet_id].from
-  if @is_up[to] and @network.connects(from, to) { @step(ride_id, to, :receive(packet_id)) }
+  packet = @rides.value_at(ride_id).agreement.packets[packet_id]
+  fate = fate_on_arrival(@network.connects(packet.from, to), @is_up[to])
+  @notes.push(:carried(ride_id, packet, to, fate))
+  if fate is :delivered { @step(ride_id, to, :receive(packet_id)) }
+}
+
+table fate_on_arrival(is_connected: Bool, is_up: Bool) -> Fate {
+  false | _     => :cut_off
+  true  | false => :receiver_down
+  true  | true  => :delivered
 }
 
 fn Simulation.time_out(edit self, ride_id: RideId, node: NodeId, timer: TaskId) {
   edit ride = @rides.value_at(ride_id)
   if ride.timers[node] != timer { return }
   ride.timers[node] = none
+  if ride.agreement.nodes[node].is_waiting() { @notes.push(:retried(ride_id, node)) }
   @step(ride_id, node, :retry)
 }
 
@@ -140,6 +155,7 @@ fn Simulation.step(edit self, ride_id: RideId, node: NodeId, input: Input) {
   sent = ride.agreement.step(node, input)
   if not knew_cab and ride.agreement.nodes[node].saved.confirmed is some(cab) {
     ride.confirmed_at = ride.confirmed_at else @now
+    @notes.push(:learned(ride_id, node, cab))
     ride.answer(node, :given(cab, @now))
   }
 
@@ -156,7 +172,13 @@ fn Simulation.send(edit self, ride_id: RideId, packet_id: PacketId) {
 
   var longest = 0s
   for to in first..=last {
-    for travel_time in @network.travel_times(packet.from, to, edit @rng) {
+    travel_times = @network.travel_times(packet.from, to, edit @rng)
+    if travel_times.is_empty() {
+      fate: Fate = if @network.connects(packet.from, to) { :lost } else { :cut_off }
+      @notes.push(:carried(ride_id, packet, to, fate))
+    }
+
+    for travel_time in travel_times {
       @schedule(travel_time, :deliver(ride_id, packet_id, to))
       longest = max(longest, travel_time)
     }

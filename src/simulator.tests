@@ -1,4 +1,5 @@
 import ./protocol { Cab }
+import ./samples { run }
 import ./scenario { parse }
 
 // Every message takes 10ms, so that a fault can be aimed at one step of a ballot.
