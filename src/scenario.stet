@@ -4,7 +4,6 @@ import ./network { Chance, Change, Delay }
 import ./protocol { Cab, NodeId }
 
 const default_first_wait = 100ms
-const default_time_to_settle = 1h
 
 pub type Ride = Text
 
@@ -51,11 +50,23 @@ pub fn parse(source: Str) -> Scenario {
 
   if draft.nodes.is_empty() { fail Invalid { line_number: 1, reason: nodes_come_first } }
   draft.events.sort_by(event => event.at)
-  end = draft.end else ((draft.events.last()?.at else 0s) + default_time_to_settle)
   first_wait = draft.first_wait else default_first_wait
+  end = draft.end else default_end(draft.events, first_wait)
   scenario = Scenario { nodes: draft.nodes.keys(), events: draft.events, first_wait, end }
   scenario.check_timeline()
   scenario
+}
+
+// A node with no majority retries forever, so a run needs an end. That's at least an hour after the
+// last event, and late enough for the waits between retries to outgrow a ballot's four messages.
+fn default_end(events: [Event], first_wait: Duration) -> Duration {
+  var last_delay = 0s
+  for event in events {
+    if event.action is :network(:delay(delay)) { last_delay = delay.longest }
+  }
+
+  retries = 4 * (last_delay / first_wait) + 100
+  (events.last()?.at else 0s) + max(first_wait * retries * retries, 1h)
 }
 
 // Refuses an event that couldn't happen, since skipping it would leave a fault untested.

@@ -68,7 +68,13 @@ test "a node that's down doesn't retry" {
 }
 
 test "retries slow down until a ballot can finish on a slow network" {
-  ended = run_three("at 0s delay 2s\nat 0s propose a zoo red\nat 0s propose b zoo red")
+  ended =
+    run_three("at 0s delay {each(2s, 30s, 5m)}\nat 0s propose a zoo red\nat 0s propose b zoo red")
+  expect ended.answers() == ["red", "red", "red"]
+}
+
+test "a run lasts long enough for a very patient node to retry" {
+  ended = run_three("retry 2h\nat 0s loss 100%\nat 0s propose a zoo red\nat 1s loss 0%")
   expect ended.answers() == ["red", "red", "red"]
 }
 
