@@ -3,7 +3,7 @@
 // A node has no clock, disk or network of its own. After each call, whatever runs it has to store
 // `saved` before it sends the message that the call returned.
 import ./acceptor { Acceptor }
-import ./protocol { Ballot, Cab, Message, NodeId, Outgoing, Proposal, is_majority }
+import ./protocol { Ballot, Cab, Message, NodeId, Outgoing, Proposal, is_majority, reaches }
 
 // All that survives a crash.
 pub data Saved {
@@ -15,7 +15,28 @@ pub data Saved {
 }
 
 // The promises collected for a ballot, and the highest accepted proposal that they reported.
-pub data Promises { ballot: Ballot, wanted: Cab, from: List<NodeId>, highest: Proposal? }
+pub type Promises {
+  pub readonly ballot: Ballot,
+  pub readonly wanted: Cab,
+  pub readonly from: List<NodeId> = [],
+  pub readonly highest: Proposal? = none,
+  pub readonly reports: ProofOnly<List<Proposal>> = proof_only([]),
+}
+  claim @from.all_distinct(id => id)
+  claim if @highest is some(highest) { @reports.has(highest) }
+  claim every report in @reports { reaches(@highest, report.ballot) }
+
+pub spec fn with_report(reports: [Proposal], accepted: Proposal?) -> [Proposal] {
+  if accepted is some(proposal) { reports + [proposal] } else { reports }
+}
+
+fn Promises.add(edit self, from: NodeId, accepted: Proposal?) {
+  proved require not @from.has(from)
+
+  @from.push(from)
+  @highest = higher(@highest, accepted)
+  @reports = proof_only(with_report(@reports, accepted))
+}
 
 pub data Acceptances { proposal: Proposal, from: List<NodeId> }
 
@@ -34,6 +55,8 @@ pub type Node {
 
 // Starts a node from what it saved, which is `Saved {}` the first time.
 pub fn Node.new(id: NodeId, node_count: Size, take saved: Saved) -> Node {
+  claim result.saved == old saved and result.phase is :idle
+
   Node { id, node_count, saved }
 }
 
@@ -44,7 +67,7 @@ pub fn Node.propose(edit self, cab: Cab) -> Outgoing? {
   ballot = Ballot { round, proposer: @id }
   @saved.last_round = round
   @saved.wanted = cab
-  @phase = :preparing(Promises { ballot, wanted: cab, from: [], highest: none })
+  @phase = :preparing(Promises { ballot, wanted: cab })
   Outgoing { to: :everyone, message: :prepare(ballot, cab) }
 }
 
@@ -65,13 +88,45 @@ pub fn Node.is_waiting(self) -> Bool {
 pub fn Node.patience(self, first_wait: Duration) -> Duration { first_wait * (@retries + 1) }
 
 pub fn Node.retry(edit self) -> Outgoing? {
+  // A node never gives up on a ride, and its next ballot beats any that it has used or promised.
+  claim if old @saved.confirmed is none and old @saved.wanted is not none {
+    result is some(sent)
+      and sent.to is :everyone
+      and sent.message is :prepare(ballot, _)
+      and ballot.round > old @saved.last_round
+      and @saved.acceptor.promised.is_older(ballot)
+  }
+
   if not @is_waiting() { return none }
   @retries += 1
   if @saved.wanted is some(cab) { @propose(cab) } else { @ask() }
 }
 
+// True if this is the cab of the highest ballot that was reported, or `wanted` if none was.
+pub spec fn is_carried_forward(cab: Cab, reports: [Proposal], wanted: Cab) -> Bool {
+  if reports.is_empty() { return cab == wanted }
+  any highest in reports {
+    highest.cab == cab and every other in reports { not highest.ballot.is_older(other.ballot) }
+  }
+}
+
 pub fn Node.receive(edit self, from: NodeId, message: Message) -> Outgoing? {
   require from < @node_count
+
+  // A node that has confirmed a cab keeps it.
+  claim if old @saved.confirmed is some(cab) { @saved.confirmed == cab }
+
+  // A proposer only asks for a cab once a majority has promised, and then carries forward the one
+  // from the highest ballot that any of them reported.
+  claim if result is some(sent) and sent.message is :accept(proposal) {
+    message is :promise(ballot, accepted)
+      and old @phase is :preparing(promises)
+      and proposal.ballot == ballot
+      and ballot == promises.ballot
+      and not promises.from.has(from)
+      and 2 * (promises.from.size + 1) > @node_count
+      and is_carried_forward(proposal.cab, with_report(promises.reports, accepted), promises.wanted)
+  }
 
   if @saved.confirmed is some(cab) {
     if message is not :prepare(_, _) | :accept(_) | :inquire { return none }
@@ -109,8 +164,7 @@ fn Node.hear_of(edit self, cab: Cab) {
 fn Node.count_promise(edit self, from: NodeId, ballot: Ballot, accepted: Proposal?) -> Outgoing? {
   :preparing(promises) = edit @phase else return none
   if ballot != promises.ballot or promises.from.has(from) { return none }
-  promises.from.push(from)
-  promises.highest = higher(promises.highest, accepted)
+  promises.add(from, accepted)
   if not is_majority(promises.from.size, @node_count) { return none }
 
   proposal = Proposal { ballot, cab: promises.highest?.cab else promises.wanted }

@@ -16,6 +16,11 @@ pub fn Ballot.is_older(self, other: Ballot) -> Bool {
 
 pub data Proposal { ballot: Ballot, cab: Cab }
 
+// True if `report` is a proposal from this ballot or a newer one.
+pub spec fn reaches(report: Proposal?, ballot: Ballot) -> Bool {
+  report is some(proposal) and not proposal.ballot.is_older(ballot)
+}
+
 pub type Message =
   // Asks for a promise. The cab is only there so that another node can take the ride over.
   | prepare(ballot: Ballot, wanted: Cab)
