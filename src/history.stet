@@ -3,7 +3,10 @@
 // A proposal is safe if every older one for another cab is doomed: a majority has promised to
 // ignore it without having accepted it. Any two majorities share a node, so a doomed proposal is
 // never chosen, and if all proposals are safe, all the chosen ones have the same cab.
-import ./protocol { Ballot, Cab, NodeId, Proposal, reaches }
+import ./node { Node, Phase, Promises, higher }
+import ./protocol { Ballot, Cab, Message, NodeId, Outgoing, Proposal, reaches }
+
+part evidence
 
 pub spec data History {
   promised: List<Ballot>,          // This has each node's newest promise.
@@ -107,7 +110,7 @@ pub proof fn chosen_is_not_doomed(history: History, proposal: Proposal) {
 }
 
 // This is why a proposer has to carry forward the cab from the highest ballot.
-pub proof fn carrying_forward_is_safe(
+proof fn carrying_forward_is_safe(
   history: History,
   quorum: [NodeId],
   ballot: Ballot,
@@ -138,7 +141,7 @@ pub proof fn a_quorum_chooses(history: History, quorum: [NodeId], proposal: Prop
   members_are_counted(quorum, history.node_count(), id => history.voted(id, proposal))
 }
 
-pub proof fn outcomes_last(earlier: History, later: History) {
+proof fn outcomes_last(earlier: History, later: History) {
   require later.extends(earlier)
   claim every proposal: Proposal {
     if earlier.is_chosen(proposal) { later.is_chosen(proposal) }

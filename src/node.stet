@@ -172,7 +172,7 @@ fn Node.count_promise(edit self, from: NodeId, ballot: Ballot, accepted: Proposa
   Outgoing { to: :everyone, message: :accept(proposal) }
 }
 
-fn higher(first: Proposal?, second: Proposal?) -> Proposal? {
+pub fn higher(first: Proposal?, second: Proposal?) -> Proposal? {
   known = first else return second
   if second is some(other) and known.ballot.is_older(other.ballot) { second } else { first }
 }
