@@ -2,8 +2,12 @@
 //
 // The caller plays the network and the faults. It may deliver a packet to any node, at any time and
 // any number of times, and restart any node. It can't forge a packet, or reach inside a node.
+import ./history {
+  History, a_legal_move_is_safe, a_majority_is_enough, an_offer_is_safe, evidence_lasts,
+  only_one_cab_is_chosen,
+}
 import ./node { Node, Saved }
-import ./protocol { Audience, Cab, Message, NodeId }
+import ./protocol { Audience, Cab, Message, NodeId, Outgoing }
 
 pub type PacketId = Int
 
@@ -16,32 +20,107 @@ pub type Agreement {
   pub readonly nodes: List<Node>,
   pub readonly packets: Map<PacketId, Packet> = Map(),
   next_packet_id: PacketId = 0,
+  pub readonly history: ProofOnly<History>,
 }
+  // No ride has two confirmed cabs, whichever node you ask.
+  claim every first in @nodes {
+    every second in @nodes {
+      if first.saved.confirmed is some(cab) and second.saved.confirmed is some(other) {
+        cab == other
+      }
+    }
+  }
+  // A node that has confirmed a cab gives that answer whenever you ask it, even after a restart.
+  claim every method {
+    @nodes.size == old @nodes.size and every index, node in old @nodes {
+      if node.saved.confirmed is some(cab) { @nodes[index].saved.confirmed == cab }
+    }
+  }
+  // No node goes back on a promise, even after a restart.
+  claim every method {
+    @nodes.size == old @nodes.size and every index, node in old @nodes {
+      not @nodes[index].saved.acceptor.promised.is_older(node.saved.acceptor.promised)
+    }
+  }
+  // A confirmed cab is one that somebody proposed, and that a majority accepted in one ballot.
+  claim every node in @nodes {
+    if node.saved.confirmed is some(cab) { @history.offered.has(cab) and @history.has_chosen(cab) }
+  }
+  // The rest is what keeps those true from one step to the next.
+  claim @history.is_sound() and @history.node_count() == @nodes.size
+  claim every id, node in @nodes { node.id == id and @history.backs_node(node) }
+  claim every _, packet in @packets { @history.backs_message(packet.from, packet.message) }
 
 pub fn Agreement.new(node_count: Size) -> Agreement {
-  Agreement { nodes: List.filled_by(node_count, id => Node(id, node_count, Saved {})) }
+  claim identical(result.history, History.empty(node_count))
+
+  nodes = List.filled_by(node_count, id => Node(id, node_count, Saved {}))
+  Agreement { nodes, history: proof_only(History.empty(node_count)) }
 }
 
 // Gives one node an input, and returns the packet that it sends.
 pub fn Agreement.step(edit self, id: NodeId, input: Input) -> PacketId? {
   require id < @nodes.size
 
-  edit node = @nodes[id]
-  outgoing = try match input {
+  // The history only gains the cab that was proposed, and what the node really promised and sent.
+  claim identical(
+    @history,
+    with_input(old @history, input).with_move(@nodes[id], message_of(@packets, result)),
+  )
+
+  spec was = @nodes[id]
+  spec earlier = with_input(@history, input)
+  proof if input is :propose(cab) { an_offer_is_safe(@history, earlier, cab) }
+  proof evidence_lasts(@history, earlier)
+
+  sent = react(edit @nodes[id], input, @packets, proof_only(earlier))
+
+  spec later = earlier.with_move(@nodes[id], sent?.message)
+  proof a_legal_move_is_safe(earlier, later, was, @nodes[id], sent?.message)
+  proof evidence_lasts(earlier, later)
+  proof only_one_cab_is_chosen(later)
+  @history = proof_only(later)
+
+  outgoing = try sent
+  packet_id = @next_packet_id
+  @next_packet_id += 1
+  @packets[packet_id] = Packet { from: id, to: outgoing.to, message: outgoing.message }
+  packet_id
+}
+
+fn react(
+  edit node: Node,
+  input: Input,
+  packets: Map<PacketId, Packet>,
+  past: ProofOnly<History>,
+) -> Outgoing? {
+  proved require past.is_sound() and past.backs_node(node)
+  proved require input is not :propose(cab) or past.offered.has(cab)
+  proved require every _, packet in packets { past.backs_message(packet.from, packet.message) }
+  claim past.is_legal(old node, node, result?.message)
+
+  match input {
     :propose(cab) => node.propose(cab)
     :ask => node.ask()
     :retry => node.retry()
     :restart => {
-      node = Node(id, node.node_count, node.saved)
+      node = Node(node.id, node.node_count, node.saved)
       none
     }
-    :receive(packet_id) => node.receive(@packets[packet_id].from, @packets[packet_id].message)
+    :receive(packet_id) => {
+      packet = packets[packet_id]
+      proof a_majority_is_enough(past, node, packet.from, packet.message)
+      node.receive(packet.from, packet.message)
+    }
   }
+}
 
-  sent = @next_packet_id
-  @next_packet_id += 1
-  @packets[sent] = Packet { from: id, to: outgoing.to, message: outgoing.message }
-  sent
+pub spec fn with_input(past: History, input: Input) -> History {
+  if input is :propose(cab) { past.with_offer(cab) } else { past }
+}
+
+pub spec fn message_of(packets: Map<PacketId, Packet>, packet_id: PacketId?) -> Message? {
+  packets.get(try packet_id)?.message
 }
 
 // Frees a packet that won't be delivered again.
@@ -49,6 +128,12 @@ pub fn Agreement.discard(edit self, packet_id: PacketId) { @packets.swap_remove(
 
 // The ride's cab, if any node has confirmed one.
 pub fn Agreement.cab(self) -> Cab? {
+  claim every node in @nodes {
+    node.saved.confirmed is none or node.saved.confirmed == result
+  }
+
+  claim result is none or any node in @nodes { node.saved.confirmed == result }
+
   for node in @nodes {
     if node.saved.confirmed is some(cab) { return cab }
   }

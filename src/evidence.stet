@@ -71,19 +71,19 @@ pub spec fn History.backs_node(self, node: Node) -> Bool {
 }
 
 // A node went from `was` to `now`, and sent this.
-pub spec fn History.is_legal(self, was: Node, now: Node, sent: Outgoing?) -> Bool {
+pub spec fn History.is_legal(self, was: Node, now: Node, sent: Message?) -> Bool {
   now.id == was.id
     and now.node_count == was.node_count
     and @backs_beliefs(now)
     and keeps_promises(was, now, sent)
     and uses_fresh_ballot(was, now)
-    and (sent is not some(outgoing) or @may_send(was, now, outgoing.message))
+    and (sent is not some(message) or @may_send(was, now, message))
 }
 
-spec fn keeps_promises(was: Node, now: Node, sent: Outgoing?) -> Bool {
+spec fn keeps_promises(was: Node, now: Node, sent: Message?) -> Bool {
   acceptor = now.saved.acceptor
   if acceptor.promised.is_older(was.saved.acceptor.promised) { return false }
-  if sent?.message is some(:accepted(proposal)) {
+  if sent is some(:accepted(proposal)) {
     acceptor.accepted == proposal and acceptor.promised == proposal.ballot
   } else {
     acceptor.accepted == was.saved.acceptor.accepted
@@ -110,10 +110,10 @@ spec fn History.may_send(self, was: Node, now: Node, message: Message) -> Bool {
 }
 
 // The history once it includes a node's move.
-pub spec fn History.with_move(self, now: Node, sent: Outgoing?) -> History {
+pub spec fn History.with_move(self, now: Node, sent: Message?) -> History {
   if now.id >= @promised.size or now.id >= @votes.size { return self }
   promised = @promised.with_item_at(now.id, now.saved.acceptor.promised)
-  match sent?.message {
+  match sent {
     some(:accept(proposal)) => History {
       ..self,
       promised,
@@ -127,27 +127,35 @@ pub spec fn History.with_move(self, now: Node, sent: Outgoing?) -> History {
   }
 }
 
-// A proposer that gets its last promise picks a safe cab.
-pub proof fn promises_suffice(
-  history: History,
-  promises: Promises,
-  from: NodeId,
-  accepted: Proposal?,
-) {
-  require history.is_sound(), history.backs_phase(:preparing(promises))
-  require history.backs_message(from, :promise(promises.ballot, accepted))
-  require completes_majority(promises.from, from, history.node_count())
-  claim history.is_safe(
-    promises.ballot,
-    higher(promises.highest, accepted)?.cab else promises.wanted,
-  )
+// If this message completes a majority, what the node concludes from that is right.
+pub proof fn a_majority_is_enough(history: History, node: Node, from: NodeId, message: Message) {
+  require history.is_sound(), history.backs_node(node), history.backs_message(from, message)
+  claim if node.phase is :preparing(promises) and message is :promise(ballot, accepted) {
+    if ballot == promises.ballot and completes_majority(promises.from, from, node.node_count) {
+      history.is_safe(ballot, higher(promises.highest, accepted)?.cab else promises.wanted)
+    }
+  }
 
-  highest = higher(promises.highest, accepted)
-  cab = highest?.cab else promises.wanted
-  carrying_forward_is_safe(history, promises.from + [from], promises.ballot, highest, cab)
+  claim if node.phase is :accepting(votes) and message == :accepted(votes.proposal) {
+    if completes_majority(votes.from, from, node.node_count) { history.is_chosen(votes.proposal) }
+  }
+
+  if node.phase is :preparing(promises) and message is :promise(ballot, accepted) {
+    if ballot == promises.ballot and completes_majority(promises.from, from, node.node_count) {
+      highest = higher(promises.highest, accepted)
+      cab = highest?.cab else promises.wanted
+      carrying_forward_is_safe(history, promises.from + [from], ballot, highest, cab)
+    }
+  }
+
+  if node.phase is :accepting(votes) and message == :accepted(votes.proposal) {
+    if completes_majority(votes.from, from, node.node_count) {
+      a_quorum_chooses(history, votes.from + [from], votes.proposal)
+    }
+  }
 }
 
-pub spec fn completes_majority(others: [NodeId], id: NodeId, node_count: Int) -> Bool {
+spec fn completes_majority(others: [NodeId], id: NodeId, node_count: Int) -> Bool {
   not others.has(id) and 2 * (others.size + 1) > node_count
 }
 
@@ -171,19 +179,32 @@ pub proof fn a_legal_move_is_safe(
   later: History,
   was: Node,
   now: Node,
-  sent: Outgoing?,
+  sent: Message?,
 ) {
   require earlier.is_sound(), earlier.backs_node(was), earlier.is_legal(was, now, sent)
   require identical(later, earlier.with_move(now, sent))
   claim later.extends(earlier)
   claim later.is_sound()
   claim later.backs_node(now)
-  claim if sent is some(outgoing) { later.backs_message(now.id, outgoing.message) }
+  claim if sent is some(message) { later.backs_message(now.id, message) }
   claim every other: Node {
     if other.id != now.id and earlier.backs_node(other) { later.backs_node(other) }
   }
 
   prove later.extends(earlier)
+
+  outcomes_last(earlier, later)
+  evidence_lasts(earlier, later)
+}
+
+pub proof fn an_offer_is_safe(earlier: History, later: History, cab: Cab) {
+  require earlier.is_sound(), identical(later, earlier.with_offer(cab))
+  claim later.is_sound()
+  claim every node: Node {
+    if earlier.backs_node(node) { later.backs_node(node) }
+  }
+
+  claim later.extends(earlier)
 
   outcomes_last(earlier, later)
   evidence_lasts(earlier, later)

@@ -3,8 +3,8 @@
 // A proposal is safe if every older one for another cab is doomed: a majority has promised to
 // ignore it without having accepted it. Any two majorities share a node, so a doomed proposal is
 // never chosen, and if all proposals are safe, all the chosen ones have the same cab.
-import ./node { Node, Phase, Promises, higher }
-import ./protocol { Ballot, Cab, Message, NodeId, Outgoing, Proposal, reaches }
+import ./node { Node, Phase, higher }
+import ./protocol { Ballot, Cab, Message, NodeId, Proposal, no_ballot, reaches }
 
 part evidence
 
@@ -13,6 +13,20 @@ pub spec data History {
   offered: SpecSet<Cab>,           // These are the cabs that nodes were told to propose.
   proposals: SpecSet<Proposal>,    // Each of these was sent in an `accept`.
   votes: List<SpecSet<Proposal>>,  // This has all that each node has ever accepted.
+}
+
+pub spec fn History.empty(node_count: Size) -> History {
+  ids = range_list(0, node_count)
+  History {
+    promised: ids.map(_ => no_ballot),
+    offered: SpecSet<Cab>(),
+    proposals: SpecSet<Proposal>(),
+    votes: ids.map(_ => SpecSet<Proposal>()),
+  }
+}
+
+pub spec fn History.with_offer(self, cab: Cab) -> History {
+  History { ..self, offered: @offered.with_key(cab) }
 }
 
 pub spec fn History.node_count(self) -> Int { @promised.size }
@@ -91,15 +105,28 @@ pub spec fn History.extends(self, earlier: History) -> Bool {
     }
 }
 
-pub proof fn only_one_cab_is_chosen(history: History, first: Proposal, second: Proposal) {
-  require history.is_sound(), history.is_chosen(first), history.is_chosen(second)
-  claim first.cab == second.cab
+pub proof fn only_one_cab_is_chosen(history: History) {
+  require history.is_sound()
+  claim every cab: Cab {
+    if history.has_chosen(cab) { history.offered.has(cab) }
+  }
 
-  chosen_is_not_doomed(history, first)
-  chosen_is_not_doomed(history, second)
+  claim every cab: Cab {
+    every other: Cab {
+      if history.has_chosen(cab) and history.has_chosen(other) { cab == other }
+    }
+  }
+
+  prove every proposal: Proposal {
+    if history.is_chosen(proposal) {
+      history.proposals.has(proposal) and not history.is_doomed(proposal)
+    }
+  } by {
+    chosen_is_not_doomed(history, proposal)
+  }
 }
 
-pub proof fn chosen_is_not_doomed(history: History, proposal: Proposal) {
+proof fn chosen_is_not_doomed(history: History, proposal: Proposal) {
   require history.is_sound(), history.is_chosen(proposal)
   claim history.proposals.has(proposal) and not history.is_doomed(proposal)
 
@@ -132,7 +159,7 @@ proof fn carrying_forward_is_safe(
   }
 }
 
-pub proof fn a_quorum_chooses(history: History, quorum: [NodeId], proposal: Proposal) {
+proof fn a_quorum_chooses(history: History, quorum: [NodeId], proposal: Proposal) {
   require history.is_sound()
   require quorum.all_distinct(id => id), 2 * quorum.size > history.node_count()
   require every id in quorum { history.voted(id, proposal) }
