@@ -170,8 +170,6 @@ pub proof fn evidence_lasts(earlier: History, later: History) {
       if earlier.backs_message(from, message) { later.backs_message(from, message) }
     }
   }
-
-  outcomes_last(earlier, later)
 }
 
 pub proof fn a_legal_move_is_safe(
@@ -191,10 +189,7 @@ pub proof fn a_legal_move_is_safe(
     if other.id != now.id and earlier.backs_node(other) { later.backs_node(other) }
   }
 
-  prove later.extends(earlier)
-
   outcomes_last(earlier, later)
-  evidence_lasts(earlier, later)
 }
 
 pub proof fn an_offer_is_safe(earlier: History, later: History, cab: Cab) {
@@ -205,7 +200,4 @@ pub proof fn an_offer_is_safe(earlier: History, later: History, cab: Cab) {
   }
 
   claim later.extends(earlier)
-
-  outcomes_last(earlier, later)
-  evidence_lasts(earlier, later)
 }

@@ -117,23 +117,13 @@ pub proof fn only_one_cab_is_chosen(history: History) {
     }
   }
 
+  // A majority that accepted a proposal and one that shuns it would have a node in common.
   prove every proposal: Proposal {
-    if history.is_chosen(proposal) {
-      history.proposals.has(proposal) and not history.is_doomed(proposal)
-    }
+    if history.is_chosen(proposal) { not history.is_doomed(proposal) }
   } by {
-    chosen_is_not_doomed(history, proposal)
+    ids = history.ids()
+    counts_overlap(ids, id => history.voted(id, proposal), id => history.shuns(id, proposal))
   }
-}
-
-proof fn chosen_is_not_doomed(history: History, proposal: Proposal) {
-  require history.is_sound(), history.is_chosen(proposal)
-  claim history.proposals.has(proposal) and not history.is_doomed(proposal)
-
-  ids = history.ids()
-  count_range(ids, id => history.voted(id, proposal))
-  prove any id in ids { history.voted(id, proposal) }
-  counts_overlap(ids, id => history.voted(id, proposal), id => history.shuns(id, proposal))
 }
 
 // This is why a proposer has to carry forward the cab from the highest ballot.
@@ -172,23 +162,11 @@ proof fn outcomes_last(earlier: History, later: History) {
   require later.extends(earlier)
   claim every proposal: Proposal {
     if earlier.is_chosen(proposal) { later.is_chosen(proposal) }
-  } by {
-    count_grows(later.ids(), id => earlier.voted(id, proposal), id => later.voted(id, proposal))
   }
 
   claim every proposal: Proposal {
     if earlier.is_doomed(proposal) { later.is_doomed(proposal) }
-  } by {
-    count_grows(later.ids(), id => earlier.shuns(id, proposal), id => later.shuns(id, proposal))
   }
-}
-
-proof fn count_grows(ids: [Int], passed: fn(Int) -> Bool, passes: fn(Int) -> Bool) {
-  require every id in ids {
-    if passed(id) { passes(id) }
-  }
-
-  claim ids.count(passed) <= ids.count(passes)
 }
 
 proof fn members_are_counted(members: [NodeId], node_count: Int, passes: fn(Int) -> Bool) {
@@ -197,10 +175,7 @@ proof fn members_are_counted(members: [NodeId], node_count: Int, passes: fn(Int)
   claim members.size <= range_list(0, node_count).count(passes)
 
   passing = range_list(0, node_count).filter(passes)
-  prove every id in members { passing.has(id) } by {
-    prove range_list(0, node_count)[id] == id
-    prove range_list(0, node_count).has(id)
-  }
+  prove every id in members { passing.has(id) } by { prove range_list(0, node_count)[id] == id }
 
   pigeonhole(members, id => Int(id), passing)
 }
