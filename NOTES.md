@@ -15,3 +15,19 @@
 4. A node restarts with only what it saved, and still keeps every promise that it made.
 5. Once a majority can talk steadily, waiting rides get their answer.
 6. The same scenario and seed always give the same run.
+
+## Other rules
+- Rides are independent, so one cab may win several.
+- A node saves its promise, what it accepted, its last round, the cab it wants and the cab it has
+  confirmed. A crash loses its ballot in progress, its count of retries and its unanswered questions.
+- A second `propose` at a node starts a new ballot for the new cab. One for a ride whose cab the node
+  already knows does nothing.
+- A scenario is refused, with the line's number, if it proposes at, asks or crashes a node that's
+  down, restarts one that's up, asks about a ride that no line proposes for, or has an event at or
+  after `end`.
+- A message is lost if its two nodes are apart when it's sent or when it arrives, or if its receiver
+  is down when it arrives. One that's on its way outlives its sender's crash.
+- A node's messages to itself arrive at once, and the network's faults don't touch them.
+- A scenario's events come before any message or retry that's due at the same time.
+- A new `split` replaces the last one. `heal` leaves loss, repeats and delay as they are.
+- "known to" lists the nodes that have saved the cab by the end, including any that are down.
