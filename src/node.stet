@@ -52,6 +52,7 @@ pub type Node {
   is_asked: Bool = false,
   retries: Int = 0,
 }
+  claim @saved.confirmed is none or @phase is :idle
 
 // Starts a node from what it saved, which is `Saved {}` the first time.
 pub fn Node.new(id: NodeId, node_count: Size, take saved: Saved) -> Node {
@@ -62,6 +63,13 @@ pub fn Node.new(id: NodeId, node_count: Size, take saved: Saved) -> Node {
 
 // Tries to get the ride this cab, unless it's known to have one.
 pub fn Node.propose(edit self, cab: Cab) -> Outgoing? {
+  claim if old @saved.confirmed is none {
+    @phase is :preparing(promises)
+      and promises.wanted == cab
+      and promises.from.is_empty()
+      and promises.reports.is_empty()
+  }
+
   if @saved.confirmed is not none { return none }
   round = max(max(@saved.last_round, @saved.acceptor.promised.round), @rival_round) + 1
   ballot = Ballot { round, proposer: @id }
@@ -115,6 +123,20 @@ pub fn Node.receive(edit self, from: NodeId, message: Message) -> Outgoing? {
 
   // A node that has confirmed a cab keeps it.
   claim if old @saved.confirmed is some(cab) { @saved.confirmed == cab }
+
+  // While it collects promises, it notes the report of each one that it counts, and no others.
+  claim if @phase is :preparing(now) {
+    old @phase is :preparing(was)
+      and now.ballot == was.ballot
+      and now.wanted == was.wanted
+      and if message is :promise(ballot, accepted)
+          and ballot == was.ballot
+          and not was.from.has(from) {
+            now.from == was.from + [from] and now.reports == with_report(was.reports, accepted)
+          } else {
+            now.from == was.from and now.reports == was.reports
+          }
+  }
 
   // A proposer only asks for a cab once a majority has promised, and then carries forward the one
   // from the highest ballot that any of them reported.
