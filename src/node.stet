@@ -68,6 +68,10 @@ pub fn Node.propose(edit self, cab: Cab) -> Outgoing? {
       and promises.wanted == cab
       and promises.from.is_empty()
       and promises.reports.is_empty()
+      and @saved.wanted == cab
+      and result == Outgoing { to: :everyone, message: :prepare(promises.ballot, cab) }
+  } else {
+    result is none and identical(self, old self)
   }
 
   if @saved.confirmed is not none { return none }
@@ -81,6 +85,13 @@ pub fn Node.propose(edit self, cab: Cab) -> Outgoing? {
 
 // Someone wants to know the ride's cab. A node that doesn't know it asks the others until it does.
 pub fn Node.ask(edit self) -> Outgoing? {
+  claim @saved == old @saved and identical(@phase, old @phase)
+  claim if @saved.confirmed is none {
+    result == Outgoing { to: :everyone, message: :inquire } and @is_waiting()
+  } else {
+    result is none
+  }
+
   if @saved.confirmed is not none { return none }
   @is_asked = true
   Outgoing { to: :everyone, message: :inquire }
@@ -105,6 +116,16 @@ pub fn Node.retry(edit self) -> Outgoing? {
       and @saved.acceptor.promised.is_older(ballot)
   }
 
+  // A retry starts afresh, for the cab that the node already wanted.
+  claim @saved.wanted == old @saved.wanted
+  claim if @saved.confirmed is none and @saved.wanted is some(cab) {
+    @phase is :preparing(promises)
+      and promises.wanted == cab
+      and promises.from.is_empty()
+      and promises.reports.is_empty()
+      and result?.message == :prepare(promises.ballot, cab)
+  }
+
   if not @is_waiting() { return none }
   @retries += 1
   if @saved.wanted is some(cab) { @propose(cab) } else { @ask() }
@@ -123,6 +144,9 @@ pub fn Node.receive(edit self, from: NodeId, message: Message) -> Outgoing? {
 
   // A node that has confirmed a cab keeps it.
   claim if old @saved.confirmed is some(cab) { @saved.confirmed == cab }
+
+  // No message changes the cab that a node wants. A rival's only wins by being carried forward.
+  claim if old @saved.wanted is some(cab) { @saved.wanted == cab }
 
   // While it collects promises, it notes the report of each one that it counts, and no others.
   claim if @phase is :preparing(now) {

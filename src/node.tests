@@ -95,6 +95,24 @@ test "a node that has only heard of a ride takes it over, even after a restart" 
   expect node.retry() == to_all(:prepare(ballot(5, 0), "blue"))
 }
 
+test "a retry is for the node's own cab, whatever rivals have asked for" {
+  var node = Node(0, 3, Saved {})
+  _ = node.propose("red")
+  heard = each(Message.prepare(ballot(4, 2), "blue"), Message.accept(proposal(4, 2, "blue")))
+  _ = node.receive(2, heard)
+  if each(false, true) { node = node.restarted() }
+  expect node.retry() == to_all(:prepare(ballot(5, 0), "red"))
+  expect node.receive(1, :promise(ballot(5, 0), none)) is none
+  expect node.receive(2, :promise(ballot(5, 0), none)) == to_all(:accept(proposal(5, 0, "red")))
+}
+
+test "a second proposal replaces the cab that a node wants" {
+  var node = Node(0, 3, Saved {})
+  _ = node.propose("red")
+  expect node.propose("blue") == to_all(:prepare(ballot(2, 0), "blue"))
+  expect node.retry() == to_all(:prepare(ballot(3, 0), "blue"))
+}
+
 test "a node waits longer after each retry, and stops once it knows the cab" {
   var node = Node(0, 3, Saved {})
   _ = node.propose("red")
