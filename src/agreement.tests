@@ -1,4 +1,4 @@
-import random
+import random { Rng }
 
 fn Agreement.start(edit self, id: NodeId, cab: Str) -> PacketId {
   @step(id, :propose(cab)) else panic("the node didn't propose")
@@ -39,25 +39,58 @@ test "a cab that only a minority accepted can lose" {
   expect ride.packets[late_answer].message is :refused(_)
 }
 
+// Anything that could happen to a node, once some packet has been sent.
+fn Agreement.random_input(self, edit rng: Rng) -> Input {
+  // Recent packets are likelier to get somewhere, but an old one may turn up too.
+  oldest = if rng.chance(0.9) { max(@packets.size - 8, 0) } else { 0 }
+  match rng.below(60) {
+    0 => :propose("cab-{rng.below(9)}")
+    1 => :retry
+    2 => :restart
+    3 => :ask
+    else => :receive(rng.between(oldest, @packets.size - 1))
+  }
+}
+
 test "nodes agree, in whatever order packets arrive and nodes restart" (seed: u32) {
   var rng = random.new(seed)
   node_count = rng.between(1, 5)
   var ride = Agreement(node_count), winner: Cab? = none
   _ = ride.start(0, "cab-0")
   for _ in 0..1000 {
-    // Recent packets are likelier to get somewhere, but an old one may turn up too.
-    oldest = if rng.chance(0.9) { max(ride.packets.size - 8, 0) } else { 0 }
-    input: Input = match rng.below(60) {
-      0 => :propose("cab-{rng.below(9)}")
-      1 => :retry
-      2 => :restart
-      3 => :ask
-      else => :receive(rng.between(oldest, ride.packets.size - 1))
-    }
-
+    input = ride.random_input(edit rng)
     _ = ride.step(rng.below(node_count), input)
     winner = winner else ride.cab()
     expect ride.cab() == winner
     expect ride.nodes.all(node => node.saved.confirmed is none or node.saved.confirmed == winner)
   }
+}
+
+// Has a node retry, and carries all that follows among these nodes, in any order.
+fn Agreement.retry_among(edit self, id: NodeId, ids: [NodeId], edit rng: Rng) {
+  var inputs: List<(NodeId, Input)> = [(id, :retry)]
+  while not inputs.is_empty() {
+    (node, input) = inputs.swap_remove(rng.below(inputs.size))
+    sent = @step(node, input) else continue
+    for to in ids {
+      if @packets[sent].to is not :one(only) or only == to { inputs.push((to, :receive(sent))) }
+    }
+  }
+}
+
+// The first retry may be refused, but then the node knows which round to beat.
+test "whatever came before, two undisturbed retries in any majority get an answer" (seed: u32) {
+  var rng = random.new(seed)
+  node_count = rng.between(1, 7)
+  var ride = Agreement(node_count), ids = List.filled_by(node_count, id => NodeId(id))
+  rng.shuffle(edit ids)
+  majority = ids[..node_count / 2 + 1]
+  _ = ride.start(majority[0], "cab-0")
+  for _ in 0..rng.below(300) {
+    input = ride.random_input(edit rng)
+    _ = ride.step(rng.below(node_count), input)
+  }
+
+  for _ in 0..2 { ride.retry_among(majority[0], majority, edit rng) }
+  expect ride.nodes[majority[0]].saved.confirmed is not none
 }

@@ -155,10 +155,6 @@ pub proof fn a_majority_is_enough(history: History, node: Node, from: NodeId, me
   }
 }
 
-spec fn completes_majority(others: [NodeId], id: NodeId, node_count: Int) -> Bool {
-  not others.has(id) and 2 * (others.size + 1) > node_count
-}
-
 pub proof fn evidence_lasts(earlier: History, later: History) {
   require earlier.is_sound(), later.extends(earlier)
   claim every node: Node {

@@ -3,7 +3,7 @@
 // A proposal is safe if every older one for another cab is doomed: a majority has promised to
 // ignore it without having accepted it. Any two majorities share a node, so a doomed proposal is
 // never chosen, and if all proposals are safe, all the chosen ones have the same cab.
-import ./node { Node, Phase, higher }
+import ./node { Node, Phase, completes_majority, higher }
 import ./protocol { Ballot, Cab, Message, NodeId, Proposal, no_ballot, reaches }
 
 part evidence

@@ -48,7 +48,7 @@ pub type Node {
   pub readonly saved: Saved,
   pub readonly phase: Phase = :idle,
   // The highest round that a refusal has named, which the next ballot has to beat.
-  rival_round: Int = 0,
+  pub readonly rival_round: Int = 0,
   is_asked: Bool = false,
   retries: Int = 0,
 }
@@ -107,12 +107,14 @@ pub fn Node.is_waiting(self) -> Bool {
 pub fn Node.patience(self, first_wait: Duration) -> Duration { first_wait * (@retries + 1) }
 
 pub fn Node.retry(edit self) -> Outgoing? {
-  // A node never gives up on a ride, and its next ballot beats any that it has used or promised.
+  // A node never gives up on a ride, and its next ballot beats any that it has used, promised or
+  // been refused for.
   claim if old @saved.confirmed is none and old @saved.wanted is not none {
     result is some(sent)
       and sent.to is :everyone
       and sent.message is :prepare(ballot, _)
       and ballot.round > old @saved.last_round
+      and ballot.round > old @rival_round
       and @saved.acceptor.promised.is_older(ballot)
   }
 
@@ -137,6 +139,23 @@ pub spec fn is_carried_forward(cab: Cab, reports: [Proposal], wanted: Cab) -> Bo
   any highest in reports {
     highest.cab == cab and every other in reports { not highest.ballot.is_older(other.ballot) }
   }
+}
+
+// What a node that has saved this owes the sender of a message.
+pub spec fn due_answer(saved: Saved, message: Message) -> Message? {
+  promised = saved.acceptor.promised
+  match message {
+    :prepare(_, _) | :accept(_) | :inquire if saved.confirmed is some(cab) => :confirmed(cab)
+    :prepare(ballot, _) if ballot.is_older(promised) => :refused(promised)
+    :prepare(ballot, _) => :promise(ballot, saved.acceptor.accepted)
+    :accept(proposal) if proposal.ballot.is_older(promised) => :refused(promised)
+    :accept(proposal) => :accepted(proposal)
+    else => none
+  }
+}
+
+pub spec fn completes_majority(others: [NodeId], id: NodeId, node_count: Int) -> Bool {
+  not others.has(id) and 2 * (others.size + 1) > node_count
 }
 
 pub fn Node.receive(edit self, from: NodeId, message: Message) -> Outgoing? {
@@ -169,9 +188,42 @@ pub fn Node.receive(edit self, from: NodeId, message: Message) -> Outgoing? {
       and old @phase is :preparing(promises)
       and proposal.ballot == ballot
       and ballot == promises.ballot
-      and not promises.from.has(from)
-      and 2 * (promises.from.size + 1) > @node_count
+      and completes_majority(promises.from, from, @node_count)
       and is_carried_forward(proposal.cab, with_report(promises.reports, accepted), promises.wanted)
+  }
+
+  // A node that ignored everything would be safe too, so the rest say that it does its part.
+  // It answers every request, and only turns one down for a promise to a newer ballot.
+  claim if due_answer(old @saved, message) is some(answer) {
+    result == Outgoing { to: :one(from), message: answer }
+  }
+
+  // It waits on any ride that it hears of, until it's told the cab.
+  claim if old @is_waiting() or message is :prepare(_, _) | :accept(_) {
+    @is_waiting() or @saved.confirmed is not none
+  }
+
+  claim if message is :confirmed(_) { @saved.confirmed is not none }
+  claim if message is :refused(promised) and @is_waiting() { @rival_round >= promised.round }
+
+  // The promise that completes a majority leads to a request, and the acceptance that completes one
+  // confirms the cab. Everyone is told of both.
+  claim if old @phase is :preparing(promises) and message is :promise(ballot, _) {
+    if ballot == promises.ballot and completes_majority(promises.from, from, @node_count) {
+      @phase is :accepting(now)
+        and result == Outgoing { to: :everyone, message: :accept(now.proposal) }
+    }
+  }
+
+  claim if old @phase is :accepting(votes) and message == :accepted(votes.proposal) {
+    if completes_majority(votes.from, from, @node_count) {
+      @saved.confirmed == votes.proposal.cab
+        and result == Outgoing { to: :everyone, message: :confirmed(votes.proposal.cab) }
+    } else {
+      @phase is :accepting(now)
+        and now.proposal == votes.proposal
+        and now.from == if votes.from.has(from) { votes.from } else { votes.from + [from] }
+    }
   }
 
   if @saved.confirmed is some(cab) {

@@ -11,6 +11,9 @@ pub data Ballot { round: Int, proposer: NodeId }
 pub const no_ballot = Ballot { round: 0, proposer: 0 }
 
 pub fn Ballot.is_older(self, other: Ballot) -> Bool {
+  // Most other claims are worded with this, so it has to be the order that Paxos needs.
+  claim result == ((@round, @proposer) < (other.round, other.proposer))
+
   @round < other.round or (@round == other.round and @proposer < other.proposer)
 }
 
