@@ -68,6 +68,25 @@ pub fn Agreement.step(edit self, id: NodeId, input: Input) -> PacketId? {
     with_input(old @history, input).with_move(@nodes[id], message_of(@packets, result)),
   )
 
+  // Nodes only affect each other by packets.
+  claim every other, node in old @nodes {
+    if other != id { identical(@nodes[other], node) }
+  }
+
+  // A node restarts with all that it saved, and nothing else.
+  claim if input is :restart {
+    result is none
+      and @nodes[id].saved == old @nodes[id].saved
+      and identical(@nodes[id], Node(id, @nodes.size, old @nodes[id].saved))
+  }
+
+  // Only a proposal changes the cab that a node wants.
+  claim if input is :propose(cab) and old @nodes[id].saved.confirmed is none {
+    @nodes[id].saved.wanted == cab
+  } else {
+    old @nodes[id].saved.wanted is not some(cab) or @nodes[id].saved.wanted == cab
+  }
+
   spec was = @nodes[id]
   spec earlier = with_input(@history, input)
   proof if input is :propose(cab) { an_offer_is_safe(@history, earlier, cab) }
@@ -124,7 +143,11 @@ pub spec fn message_of(packets: Map<PacketId, Packet>, packet_id: PacketId?) -> 
 }
 
 // Frees a packet that won't be delivered again.
-pub fn Agreement.discard(edit self, packet_id: PacketId) { @packets.swap_remove(packet_id) }
+pub fn Agreement.discard(edit self, packet_id: PacketId) {
+  claim identical(@nodes, old @nodes) and identical(@history, old @history)
+
+  @packets.swap_remove(packet_id)
+}
 
 // The ride's cab, if any node has confirmed one.
 pub fn Agreement.cab(self) -> Cab? {

@@ -39,6 +39,21 @@ test "a cab that only a minority accepted can lose" {
   expect ride.packets[late_answer].message is :refused(_)
 }
 
+test "a restart loses a node's ballot, its question and the rounds it was refused for" {
+  var ride = Agreement(3)
+  _ = ride.step(2, :ask)
+  _ = ride.step(2, :restart)
+  expect ride.step(2, :retry) is none
+
+  prepare = ride.start(0, "red")
+  _ = ride.step(1, :receive(ride.start(2, "blue")))
+  refusal = ride.step(1, :receive(prepare)) else panic("the node didn't answer")
+  _ = ride.step(0, :receive(refusal))
+  expect ride.nodes[0].phase is :preparing(_) and ride.nodes[0].rival_round == 1
+  _ = ride.step(0, :restart)
+  expect ride.nodes[0].phase is :idle and ride.nodes[0].rival_round == 0
+}
+
 // Anything that could happen to a node, once some packet has been sent.
 fn Agreement.random_input(self, edit rng: Rng) -> Input {
   // Recent packets are likelier to get somewhere, but an old one may turn up too.
