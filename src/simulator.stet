@@ -34,13 +34,65 @@ pub type RideState {
   // Each node's retry timer. A `time_out` that isn't listed here was lost in a crash.
   timers: List<TaskId?>,
 }
+  // A question is only given its node's confirmed cab, and never waits once there is one.
+  claim every question in @questions {
+    question.node < @agreement.nodes.size
+      and question.answer.fits(@agreement.nodes[question.node].saved.confirmed)
+  }
+  // Nobody is told a different cab from anybody else, whichever node they ask and whenever.
+  claim every first in @questions {
+    every second in @questions {
+      if first.answer is :given(cab, _) and second.answer is :given(other, _) { cab == other }
+    }
+  }
+  // A ride has a time of confirmation as soon as it has a cab.
+  claim (@confirmed_at is none) == @agreement.nodes.all(node => node.saved.confirmed is none)
+  claim every method {
+    keeps_cabs(old @agreement, @agreement) and keeps_answers(old @questions, @questions)
+  }
+
+spec fn Answer.fits(self, confirmed: Cab?) -> Bool {
+  match self {
+    :pending => confirmed is none
+    :given(cab, _) => confirmed == cab
+    :crashed(_) => true
+  }
+}
 
 fn RideState.new(node_count: Size) -> RideState {
   RideState { agreement: Agreement(node_count), timers: List.filled(node_count, none) }
 }
 
-fn RideState.answer(edit self, node: NodeId, answer: Answer) {
-  for edit question in @questions {
+fn RideState.ask(edit self, node: NodeId, now: Duration) {
+  known = @agreement.nodes[node].saved.confirmed
+  answer: Answer = if known is some(cab) { :given(cab, now) } else { :pending }
+  @questions.push(Question { node, asked_at: now, answer })
+}
+
+fn RideState.crash(edit self, node: NodeId, now: Duration) {
+  @timers[node] = none
+  answer_pending(edit @questions, node, :crashed(now))
+}
+
+// Gives a node an input, and answers its questions if it learns the cab.
+fn RideState.step(edit self, node: NodeId, input: Input, now: Duration) -> PacketId? {
+  knew_cab = @agreement.nodes[node].saved.confirmed is not none
+  sent = @agreement.step(node, input)
+  if not knew_cab and @agreement.nodes[node].saved.confirmed is some(cab) {
+    @confirmed_at = @confirmed_at else now
+    answer_pending(edit @questions, node, :given(cab, now))
+  }
+
+  sent
+}
+
+fn answer_pending(edit questions: List<Question>, node: NodeId, answer: Answer) {
+  claim questions == (old questions).map(question => {
+    is_answered = question.node == node and question.answer is :pending
+    if is_answered { Question { ..question, answer } } else { question }
+  })
+
+  for edit question in questions {
     if question.node == node and question.answer is :pending { question.answer = answer }
   }
 }
@@ -64,6 +116,25 @@ pub type Simulation {
   rng: Rng,
   queue: Heap<Scheduled> = Heap(),
   next_task_id: TaskId = 0,
+}
+  // No ride is dropped or started over, so confirmed cabs and answers last for the whole run.
+  claim every method {
+    every name, was in old @rides {
+      @rides.get(name) is some(now)
+        and keeps_cabs(was.agreement, now.agreement)
+        and keeps_answers(was.questions, now.questions)
+    }
+  }
+
+spec fn keeps_cabs(was: Agreement, now: Agreement) -> Bool {
+  now.nodes.size == was.nodes.size and every id, node in was.nodes {
+    if node.saved.confirmed is some(cab) { now.nodes[id].saved.confirmed == cab }
+  }
+}
+
+spec fn keeps_answers(was: [Question], now: [Question]) -> Bool {
+  now.size >= was.size
+    and every index, question in was { question.answer is :pending or now[index] == question }
 }
 
 pub fn Simulation.new(scenario: Scenario, seed: Int) -> Simulation {
@@ -103,10 +174,7 @@ fn Simulation.play(edit self, event: Event) {
     :ask(node, ride) => @ask(@find_or_add(ride), node)
     :crash(node) => {
       @is_up[node] = false
-      for _, edit ride in @rides {
-        ride.timers[node] = none
-        ride.answer(node, :crashed(@now))
-      }
+      for _, edit ride in @rides { ride.crash(node, @now) }
     }
     :restart(node) => {
       @is_up[node] = true
@@ -121,10 +189,7 @@ fn Simulation.find_or_add(edit self, ride: Ride) -> RideId {
 }
 
 fn Simulation.ask(edit self, ride_id: RideId, node: NodeId) {
-  edit ride = @rides.value_at(ride_id)
-  known = ride.agreement.nodes[node].saved.confirmed
-  answer: Answer = if known is some(cab) { :given(cab, @now) } else { :pending }
-  ride.questions.push(Question { node, asked_at: @now, answer })
+  @rides.value_at(ride_id).ask(node, @now)
   @step(ride_id, node, :ask)
 }
 
@@ -152,11 +217,9 @@ fn Simulation.time_out(edit self, ride_id: RideId, node: NodeId, timer: TaskId) 
 fn Simulation.step(edit self, ride_id: RideId, node: NodeId, input: Input) {
   edit ride = @rides.value_at(ride_id)
   knew_cab = ride.agreement.nodes[node].saved.confirmed is not none
-  sent = ride.agreement.step(node, input)
+  sent = ride.step(node, input, @now)
   if not knew_cab and ride.agreement.nodes[node].saved.confirmed is some(cab) {
-    ride.confirmed_at = ride.confirmed_at else @now
     @notes.push(:learned(ride_id, node, cab))
-    ride.answer(node, :given(cab, @now))
   }
 
   if sent is some(packet_id) { @send(ride_id, packet_id) }
