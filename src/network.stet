@@ -23,6 +23,12 @@ pub type Network {
 pub fn Network.new() -> Network { Network {} }
 
 pub fn Network.apply(edit self, change: Change) {
+  // Each kind of fault is set on its own, so healing a split leaves the others as they are.
+  claim change is :delay(_) or @delay == old @delay
+  claim change is :loss(_) or @loss == old @loss
+  claim change is :repeat(_) or @repeat == old @repeat
+  claim change is :split(_) | :heal or @sides == old @sides
+
   match change {
     :delay(delay) => @delay = delay
     :loss(chance) => @loss = chance
