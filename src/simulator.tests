@@ -82,3 +82,72 @@ test "each ride has an agreement of its own" {
   ended = run_three("at 0s propose a zoo red\nat 0s propose b airport blue")
   expect ended.rides.map((_, ride) => ride.agreement.cab() else "-") == ["red", "blue"]
 }
+
+// The times of the notes that `is_wanted` picks out of a run.
+fn times_of(source: Str, seed: Int, is_wanted: fn(Note) -> Bool) -> List<Duration> {
+  var simulation = Simulation(parse(source), seed), times = List<Duration>()
+  while simulation.advance() {
+    for note in simulation.notes {
+      if is_wanted(note) { times.push(simulation.now) }
+    }
+  }
+
+  times
+}
+
+// When a prepare reaches node b.
+fn prepare_times(events: Str) -> List<Duration> {
+  times_of("nodes a b\nretry 1h\n{events}", 1, note => {
+    note is :carried(_, packet, 1, :delivered) and packet.message is :prepare(_, _)
+  })
+}
+
+test "a message arrives once, or twice if it's repeated" {
+  expect prepare_times("at 0s delay 10ms\nat 0s propose a zoo red") == [10ms]
+  expect prepare_times("at 0s delay 10ms\nat 0s repeat 100%\nat 0s propose a zoo red")
+    == [10ms, 10ms]
+}
+
+test "a repeated message takes a time of its own" {
+  times = prepare_times("at 0s delay 1s 2s\nat 0s repeat 100%\nat 0s propose a zoo red")
+  expect times is [first, second] and 1s <= first < second <= 2s
+}
+
+test "healing a split doesn't stop losses" {
+  ended = run_three("at 0s loss 100%\nat 0s split a | b c\nat 0s propose a zoo red\nat 1s heal")
+  expect ended.answers() == ["-", "-", "-"]
+}
+
+test "a message that's sent across a split is lost, even if the split heals in time" {
+  events = "end 99ms\nat 0s split a | b c\nat 0s propose a zoo red\nat 5ms heal"
+  expect run_three(events).rides["zoo"].agreement.nodes[1].saved.wanted is none
+}
+
+test "an event comes before a message that's due at the same time" {
+  events = "at 0s propose a zoo red\nat 1ms crash a"
+  expect run_three("{events}\nat 10ms split a | b c").answers() == ["-", "-", "-"]
+  expect run_three("{events}\nat 10.001ms split a | b c").answers() == ["-", "red", "red"]
+}
+
+test "nothing happens at the end or after it" {
+  expect run_three("end 40ms\nat 0s propose a zoo red").answers() == ["-", "-", "-"]
+  expect run_three("end 40.001ms\nat 0s propose a zoo red").answers() == ["red", "-", "-"]
+}
+
+test "the wait before the nth retry is spread evenly from n to 2n times `retry`" {
+  source = "nodes a b\nretry 1s\nend 13s\nat 0s crash b\nat 0s propose a zoo red"
+  runs = List.filled_by(1000, seed => [0s] + times_of(source, seed, note => note is :retried(_, _)))
+  for n in 1..=3 {
+    waits = runs.map(times => times[n] - times[n - 1])
+    expect waits.all(wait => 1s * n <= wait <= 2s * n)
+    for quarter in 4..8 {
+      expect 200 < waits.count(wait => wait / (250ms * n) == quarter) < 300
+    }
+  }
+}
+
+test "rivals that start together don't retry together" (seed: u32) {
+  source = "nodes a b\nend 1m\nat 0s loss 100%\nat 0s propose a zoo red\nat 0s propose b zoo blue"
+  expect times_of(source, seed, note => note is :retried(_, 0))
+    != times_of(source, seed, note => note is :retried(_, 1))
+}
