@@ -1,9 +1,8 @@
-// Plays random scenarios, and audits each run from what crossed the network. The audit is written
-// from the spec, and calls none of the nodes' rules.
+// Plays random scenarios, and audits each run.
 import random { Rng }
-import ./protocol { Ballot, Cab, Message, NodeId, Proposal }
+import ./audit { Audit }
 import ./scenario { Ride, parse }
-import ./simulator { Note, Simulation }
+import ./simulator { Simulation }
 
 const rides: List<Ride> = ["zoo", "pier", "airport"]
 
@@ -60,75 +59,23 @@ fn split(names: [Text], is_inside: [Bool]) -> Text {
   "split{inside} |{outside}"
 }
 
-// What has been seen of one ride.
-type Audit {
-  majority: Int,
-  offered: Set<Cab> = Set(),
-  heard_by: Set<NodeId> = Set(),
-  // The first majority of promises to reach each ballot's proposer.
-  promises: Map<Ballot, Map<NodeId, Proposal?>> = Map(),
-  cabs: Map<Ballot, Cab> = Map(),
-  acceptors: Map<Proposal, Set<NodeId>> = Map(),
-  confirmed: Map<NodeId, Cab> = Map(),
-}
-
-fn Audit.see_arrival(edit self, from: NodeId, to: NodeId, message: Message) {
-  if message is not :inquire { @heard_by.add(to) }
-  if message is :accepted(proposal) { @acceptors.get_or_insert(proposal, Set()).add(from) }
-  if message is :promise(ballot, accepted) {
-    edit promises = @promises.get_or_insert(ballot, Map())
-    if promises.size < @majority { promises[from] = accepted }
-  }
-}
-
-fn Audit.check_request(edit self, proposal: Proposal) {
-  expect @cabs.get_or_insert(proposal.ballot, proposal.cab) == proposal.cab
-  promises = @promises[proposal.ballot]
-  expect promises.size == @majority
-  reports = promises.filter_map((_, accepted) => accepted)
-  if reports.max_by(report => (report.ballot.round, report.ballot.proposer)) is some(highest) {
-    expect proposal.cab == highest.cab
-  }
-}
-
-fn Audit.check_confirmation(edit self, node: NodeId, cab: Cab) {
-  expect @confirmed.all((_, earlier) => earlier == cab)
-  expect @offered.has(cab)
-  expect @acceptors.any((proposal, nodes) => proposal.cab == cab and nodes.size >= @majority)
-  @confirmed[node] = cab
-}
-
-fn check_note(edit audits: List<Audit>, note: Note) {
-  match note {
-    :played(event) => if event.action is :propose(node, ride, cab) {
-      edit audit = audits[rides.find(ride) else panic("a storm has no other rides")]
-      audit.offered.add(cab)
-      audit.heard_by.add(node)
-    }
-    :carried(ride, packet, to, fate) => {
-      if packet.message is :accept(proposal) { audits[ride].check_request(proposal) }
-      if fate is :delivered { audits[ride].see_arrival(packet.from, to, packet.message) }
-    }
-    :learned(ride, node, cab) => audits[ride].check_confirmation(node, cab)
-    :retried(_, _) => {}
-  }
-}
-
 fn check_storm(seed: Int) {
   var rng = random.new(seed)
   node_count = rng.between(1, 7)
   majority = node_count / 2 + 1
   var run = Simulation(parse(storm(node_count, majority, edit rng)), seed)
-  var audits = List.filled(rides.size, Audit { majority })
+  var audits = List.filled_by(rides.size, id => Audit(id, rides[id], majority))
   while run.advance() {
-    for note in run.notes { check_note(edit audits, note) }
+    for note in run.notes {
+      for edit audit in audits { audit.see(note, run.now) }
+    }
   }
 
   for index, audit in audits {
     ride = run.rides[rides[index]]
-    for id, node in ride.agreement.nodes {
-      expect node.saved.confirmed == audit.confirmed.get(id)
-      if id < majority and audit.heard_by.has(id) {
+    audit.check_outcome(ride)
+    for id in 0..majority {
+      if audit.wanted.has(id) {
         expect audit.confirmed.has(id)
         expect not ride.questions.any(asked => asked.node < majority and asked.answer is :pending)
       }
