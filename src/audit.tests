@@ -27,7 +27,7 @@ pub fn Audit.new(ride_id: RideId, ride: Ride, majority: Int) -> Audit {
 pub fn Audit.see(edit self, note: Note, now: Duration) {
   match note {
     :played(event) => @see_action(event.action, now)
-    :carried(ride_id, packet, to, fate) if ride_id == @ride_id => {
+    :carried(ride_id, _, packet, to, fate) if ride_id == @ride_id => {
       if packet.message is :accept(proposal) { @check_request(proposal) }
       if fate is :delivered { @see_arrival(packet.from, to, packet.message) }
     }

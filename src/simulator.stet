@@ -102,7 +102,7 @@ pub type Fate = delivered | lost | cut_off | receiver_down
 // Something that happened, for a trace.
 pub type Note =
   | played(Event)
-  | carried(ride: RideId, packet: Packet, to: NodeId, fate: Fate)
+  | carried(ride: RideId, id: PacketId, packet: Packet, to: NodeId, fate: Fate)
   | retried(ride: RideId, node: NodeId)
   | learned(ride: RideId, node: NodeId, cab: Cab)
 
@@ -196,7 +196,7 @@ fn Simulation.ask(edit self, ride_id: RideId, node: NodeId) {
 fn Simulation.deliver(edit self, ride_id: RideId, packet_id: PacketId, to: NodeId) {
   packet = @rides.value_at(ride_id).agreement.packets[packet_id]
   fate = fate_on_arrival(@network.connects(packet.from, to), @is_up[to])
-  @notes.push(:carried(ride_id, packet, to, fate))
+  @notes.push(:carried(ride_id, packet_id, packet, to, fate))
   if fate is :delivered { @step(ride_id, to, :receive(packet_id)) }
 }
 
@@ -238,7 +238,7 @@ fn Simulation.send(edit self, ride_id: RideId, packet_id: PacketId) {
     travel_times = @network.travel_times(packet.from, to, edit @rng)
     if travel_times.is_empty() {
       fate: Fate = if @network.connects(packet.from, to) { :lost } else { :cut_off }
-      @notes.push(:carried(ride_id, packet, to, fate))
+      @notes.push(:carried(ride_id, packet_id, packet, to, fate))
     }
 
     for travel_time in travel_times {

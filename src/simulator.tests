@@ -98,7 +98,7 @@ fn times_of(source: Str, seed: Int, is_wanted: fn(Note) -> Bool) -> List<Duratio
 // When a prepare reaches node b.
 fn prepare_times(events: Str) -> List<Duration> {
   times_of("nodes a b\nretry 1h\n{events}", 1, note => {
-    note is :carried(_, packet, 1, :delivered) and packet.message is :prepare(_, _)
+    note is :carried(_, _, packet, 1, :delivered) and packet.message is :prepare(_, _)
   })
 }
 

@@ -1,6 +1,7 @@
 // Plays random scenarios, and audits each run.
 import random { Rng }
 import ./audit { Audit }
+import ./referee { Referee }
 import ./scenario { Ride, parse }
 import ./simulator { Simulation }
 
@@ -25,9 +26,12 @@ fn storm(node_count: Size, steady_count: Size, edit rng: Rng) -> Text {
       0 | 1 => "crash n{id}"
       2 => split(names, List.filled_by(node_count, _ => rng.chance(0.5)))
       3 => "heal"
-      4 => "loss {rng.below(70)}%"
-      5 => "repeat {rng.below(101)}%"
-      6 => "delay 0s {rng.below(200)}ms"
+      4 => "loss {if rng.chance(0.1) { 100 } else { rng.below(70) }}%"
+      5 => "repeat {[0, 100, rng.below(101), rng.below(101)][rng.below(4)]}%"
+      6 => {
+        longest = rng.below(200) * 1ms
+        "delay {[0s, 0s, longest / 2, longest][rng.below(4)]} {longest}"
+      }
       7 => "ask n{id} {ride}"
       else => "propose n{id} {ride} cab-{number}"
     }
@@ -65,12 +69,15 @@ fn check_storm(seed: Int) {
   majority = node_count / 2 + 1
   var run = Simulation(parse(storm(node_count, majority, edit rng)), seed)
   var audits = List.filled_by(rides.size, id => Audit(id, rides[id], majority))
+  var referee = Referee(run.scenario)
   while run.advance() {
+    referee.check_step(run)
     for note in run.notes {
       for edit audit in audits { audit.see(note, run.now) }
     }
   }
 
+  referee.check_end(run.scenario)
   for index, audit in audits {
     ride = run.rides[rides[index]]
     audit.check_outcome(ride)

@@ -12,7 +12,7 @@ fn note_text(note: Note, run: Simulation) -> Text {
   names = run.scenario.nodes
   match note {
     :played(event) => event.text
-    :carried(ride, packet, to, fate) => {
+    :carried(ride, _, packet, to, fate) => {
       route = "{names[packet.from]} -> {names[to]}"
       "  {run.rides.key_at(ride)}: {route} {message_text(packet.message, names)}{remark(fate)}"
     }
