@@ -18,8 +18,8 @@
 
 ## Other rules
 - Rides are independent, so one cab may win several.
-- A node saves its promise, what it accepted, its last round, the cab it wants and the cab it has
-  confirmed. A crash loses its ballot in progress, its count of retries and its unanswered questions.
+- A node saves its promise, what it accepted, its last round, its count of retries, the cab it wants
+  and the cab it has confirmed. A crash loses its ballot in progress and its unanswered questions.
 - A second `propose` at a node starts a new ballot for the new cab. One for a ride whose cab the node
   already knows does nothing.
 - A scenario is refused, with the line's number, if it proposes at, asks or crashes a node that's

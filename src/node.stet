@@ -12,6 +12,8 @@ pub data Saved {
   last_round: Int = 0,
   wanted: Cab? = none,
   confirmed: Cab? = none,
+  // If this were lost, a node that kept crashing could keep interrupting everyone else's ballots.
+  retries: Int = 0,
 }
 
 // The promises collected for a ballot, and the highest accepted proposal that they reported.
@@ -50,7 +52,6 @@ pub type Node {
   // The highest round that a refusal has named, which the next ballot has to beat.
   pub readonly rival_round: Int = 0,
   is_asked: Bool = false,
-  retries: Int = 0,
 }
   claim @saved.confirmed is none or @phase is :idle
 
@@ -104,7 +105,7 @@ pub fn Node.is_waiting(self) -> Bool {
 
 // The least time to wait before the next `retry`. It grows without a limit, so that it outlasts a
 // ballot on any steady network, but only linearly, so that a long outage ends in a short wait.
-pub fn Node.patience(self, first_wait: Duration) -> Duration { first_wait * (@retries + 1) }
+pub fn Node.patience(self, first_wait: Duration) -> Duration { first_wait * (@saved.retries + 1) }
 
 pub fn Node.retry(edit self) -> Outgoing? {
   // A node never gives up on a ride, and its next ballot beats any that it has used, promised or
@@ -129,7 +130,7 @@ pub fn Node.retry(edit self) -> Outgoing? {
   }
 
   if not @is_waiting() { return none }
-  @retries += 1
+  @saved.retries += 1
   if @saved.wanted is some(cab) { @propose(cab) } else { @ask() }
 }
 

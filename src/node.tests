@@ -113,10 +113,12 @@ test "a second proposal replaces the cab that a node wants" {
   expect node.retry() == to_all(:prepare(ballot(3, 0), "blue"))
 }
 
-test "a node waits longer after each retry, and stops once it knows the cab" {
+test "a node waits longer after each retry, even across restarts, until it knows the cab" {
   var node = Node(0, 3, Saved {})
   _ = node.propose("red")
+  restarts = each(false, true)
   for round in 1..=3 {
+    if restarts { node = node.restarted() }
     expect node.patience(100ms) == 100ms * round
     expect node.retry() == to_all(:prepare(ballot(round + 1, 0), "red"))
   }

@@ -89,10 +89,7 @@ fn Referee.play(edit self, action: Action) {
     :ask(node, ride) => @step(@id_of(ride), node, :ask)
     :crash(node) => {
       @is_up[node] = false
-      for ride in 0..@rides.size {
-        @stop_timer(ride, node)
-        @retries.swap_remove((ride, node))
-      }
+      for ride in 0..@rides.size { @stop_timer(ride, node) }
     }
     :restart(node) => {
       @is_up[node] = true

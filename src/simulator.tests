@@ -73,6 +73,16 @@ test "retries slow down until a ballot can finish on a slow network" {
   expect ended.answers() == ["red", "red", "red"]
 }
 
+test "a node that keeps crashing doesn't stop a steady majority from answering" (seed: u32) {
+  // Node c is up for long enough to retry, but not for long enough to finish a ballot.
+  var source = "nodes a b c\nend 10m\nat 0s delay 500ms\nat 0s propose c zoo red\n"
+  for beat in 1..2400 {
+    source.add("at {250ms * beat} crash c\nat {250ms * beat} restart c\n")
+  }
+
+  expect run(parse(source), seed).answers()[..2] == ["red", "red"]
+}
+
 test "a run lasts long enough for a very patient node to retry" {
   ended = run_three("retry 2h\nat 0s loss 100%\nat 0s propose a zoo red\nat 1s loss 0%")
   expect ended.answers() == ["red", "red", "red"]
