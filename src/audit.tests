@@ -10,13 +10,14 @@ pub type Audit {
   majority: Int,
   offered: Set<Cab> = Set(),
   // The cab that each node was last told to propose, or else the first that it heard of.
-  pub readonly wanted: Map<NodeId, Cab> = Map(),
+  wanted: Map<NodeId, Cab> = Map(),
+  heard_at: Map<NodeId, Duration> = Map(),
   // The first majority of promises to reach each ballot's proposer.
   promises: Map<Ballot, Map<NodeId, Proposal?>> = Map(),
   cabs: Map<Ballot, Cab> = Map(),
   acceptors: Map<Proposal, Set<NodeId>> = Map(),
-  pub readonly confirmed: Map<NodeId, Cab> = Map(),
-  confirmed_at: Duration? = none,
+  confirmed: Map<NodeId, Cab> = Map(),
+  confirmed_at: Map<NodeId, Duration> = Map(),
   questions: List<Question> = [],
 }
 
@@ -29,7 +30,7 @@ pub fn Audit.see(edit self, note: Note, now: Duration) {
     :played(event) => @see_action(event.action, now)
     :carried(ride_id, _, packet, to, fate) if ride_id == @ride_id => {
       if packet.message is :accept(proposal) { @check_request(proposal) }
-      if fate is :delivered { @see_arrival(packet.from, to, packet.message) }
+      if fate is :delivered { @see_arrival(packet.from, to, packet.message, now) }
     }
     :learned(ride_id, node, cab) if ride_id == @ride_id => @check_confirmation(node, cab, now)
     else => {}
@@ -40,15 +41,28 @@ pub fn Audit.see(edit self, note: Note, now: Duration) {
 pub fn Audit.check_outcome(self, ride: RideState) {
   for id, node in ride.agreement.nodes { expect node.saved.confirmed == @confirmed.get(id) }
   expect ride.agreement.cab() == @confirmed.values().first()
-  expect ride.confirmed_at == @confirmed_at
+  expect ride.confirmed_at == @confirmed_at.values().min()
   expect ride.questions == @questions
+}
+
+// These nodes could talk from `calm_at` on. Each that hears of the ride has to learn its cab in
+// time, and once any of them has heard of it, so does each that was asked.
+pub fn Audit.check_progress(self, steady: [NodeId], calm_at: Duration, time_allowed: Duration) {
+  for id in steady {
+    heard_at = @heard_at.get(id) else continue
+    deadline = max(heard_at, calm_at) + time_allowed
+    expect @confirmed_at.get(id) is some(at) and at < deadline
+    for question in @questions.filter(asked => steady.has(asked.node)) {
+      expect question.answer is :given(_, at) | :crashed(at) and at < deadline
+    }
+  }
 }
 
 fn Audit.see_action(edit self, action: Action, now: Duration) {
   match action {
     :propose(node, ride, cab) if ride == @ride => {
       @offered.add(cab)
-      @wanted[node] = cab
+      @want(node, cab, now)
     }
     :ask(node, ride) if ride == @ride => {
       @questions.push(Question { node, asked_at: now })
@@ -59,16 +73,21 @@ fn Audit.see_action(edit self, action: Action, now: Duration) {
   }
 }
 
+fn Audit.want(edit self, node: NodeId, cab: Cab, now: Duration) {
+  @wanted[node] = cab
+  if not @heard_at.has(node) { @heard_at[node] = now }
+}
+
 fn Audit.answer(edit self, node: NodeId, answer: Answer) {
   for edit question in @questions {
     if question.node == node and question.answer is :pending { question.answer = answer }
   }
 }
 
-fn Audit.see_arrival(edit self, from: NodeId, to: NodeId, message: Message) {
+fn Audit.see_arrival(edit self, from: NodeId, to: NodeId, message: Message, now: Duration) {
   match message {
     :prepare(_, cab) | :accept(Proposal { cab, .. }) | :confirmed(cab) => {
-      if not @wanted.has(to) { @wanted[to] = cab }
+      if not @wanted.has(to) { @want(to, cab, now) }
     }
     :promise(ballot, accepted) => {
       edit promises = @promises.get_or_insert(ballot, Map())
@@ -97,6 +116,6 @@ fn Audit.check_confirmation(edit self, node: NodeId, cab: Cab, now: Duration) {
   expect @offered.has(cab)
   expect @acceptors.any((proposal, nodes) => proposal.cab == cab and nodes.size >= @majority)
   @confirmed[node] = cab
-  @confirmed_at = @confirmed_at else now
+  @confirmed_at[node] = now
   @answer(node, :given(cab, now))
 }

@@ -1,17 +1,47 @@
 // Plays random scenarios, and audits each run.
 import random { Rng }
 import ./audit { Audit }
+import ./network { Delay }
+import ./protocol { NodeId }
 import ./referee { Referee }
 import ./scenario { Ride, parse }
 import ./simulator { Simulation }
 
 const rides: List<Ride> = ["zoo", "pier", "airport"]
 
-// Up to a few seconds of rival proposals and faults, after which the first `steady_count` nodes can
-// talk. Each of the others stays down, is cut off, or keeps crashing.
-fn storm(node_count: Size, steady_count: Size, edit rng: Rng) -> Text {
+// What follows a storm. The `steady` nodes can talk, and have `time_allowed` to answer. Each of the
+// others stays down, is cut off, or crashes and restarts on every beat.
+data Calm { steady: List<NodeId>, delay: Delay, beat: Duration, time_allowed: Duration }
+
+data Storm { text: Text, calm: Calm, calm_at: Duration }
+
+// Any bare majority, on the default network or on one that's slow beside the wait before a retry.
+fn random_calm(node_count: Size, first_wait: Duration, edit rng: Rng) -> Calm {
+  var steady = List.filled_by(node_count, id => NodeId(id))
+  rng.shuffle(edit steady)
+  steady.truncate(node_count / 2 + 1)
+  if rng.chance(0.5) {
+    delay = Delay { shortest: 5ms, longest: 20ms }
+    return Calm { steady, delay, beat: 200ms, time_allowed: 20s }
+  }
+
+  // The waits have to outgrow a ballot's four messages, with retries to spare for rivals.
+  slowness = rng.between(1, 8)
+  retries = 4 * slowness + 30
+  longest = first_wait * slowness
+  Calm {
+    steady,
+    delay: Delay { shortest: [0s, longest / 2, longest][rng.below(3)], longest },
+    beat: first_wait * rng.between(2, 3 * slowness),
+    time_allowed: first_wait * retries * retries,
+  }
+}
+
+// Up to a few seconds of rival proposals and faults, and then a calm.
+fn storm(node_count: Size, edit rng: Rng) -> Storm {
   names = List.filled_by(node_count, id => "n{id}")
-  var text = "nodes {names.join(" ")}\nretry {rng.between(5, 100)}ms\n", now = 0s
+  first_wait = rng.between(5, 100) * 1ms
+  var text = "nodes {names.join(" ")}\nretry {first_wait}\n", now = 0s
   var is_up = List.filled(node_count, true)
   for ride in rides {
     text.add("at 0s propose n{rng.below(node_count)} {ride} first-{ride}\n")
@@ -40,14 +70,27 @@ fn storm(node_count: Size, steady_count: Size, edit rng: Rng) -> Text {
     text.add("at {now} {event}\n")
   }
 
-  text.add("end {now + 20s}\nat {now} loss 0%\nat {now} delay 5ms 20ms\n")
-  is_inside = List.filled_by(node_count, id => id < steady_count or rng.chance(0.5))
-  text.add("at {now} {split(names, is_inside)}\n")
-  for id in 0..node_count {
-    if id < steady_count and not is_up[id] { text.add("at {now} restart n{id}\n") }
-    if id < steady_count or not is_up[id] { continue }
-    for beat in 0..100 {
-      text.add("at {now + 200ms * beat} crash n{id}\nat {now + 200ms * beat} restart n{id}\n")
+  calm = random_calm(node_count, first_wait, edit rng)
+  text.add(calm.lines(now, names, is_up, edit rng))
+  Storm { text, calm, calm_at: now }
+}
+
+// The run goes on after the crashes stop, for a ride that the majority only hears of late.
+fn Calm.lines(self, start: Duration, names: [Text], is_up: [Bool], edit rng: Rng) -> Text {
+  is_inside = List.filled_by(names.size, id => @steady.has(id) or rng.chance(0.5))
+  var text = """
+    end {start + @time_allowed * 2}
+    at {start} loss 0%
+    at {start} delay {@delay.shortest} {@delay.longest}
+    at {start} {split(names, is_inside)}
+
+    """
+  for id, name in names {
+    if @steady.has(id) and not is_up[id] { text.add("at {start} restart {name}\n") }
+    if @steady.has(id) or not is_up[id] { continue }
+    for count in 0..@time_allowed / @beat {
+      at = start + @beat * count
+      text.add("at {at} crash {name}\nat {at} restart {name}\n")
     }
   }
 
@@ -67,7 +110,8 @@ fn check_storm(seed: Int) {
   var rng = random.new(seed)
   node_count = rng.between(1, 7)
   majority = node_count / 2 + 1
-  var run = Simulation(parse(storm(node_count, majority, edit rng)), seed)
+  weather = storm(node_count, edit rng)
+  var run = Simulation(parse(weather.text), seed)
   var audits = List.filled_by(rides.size, id => Audit(id, rides[id], majority))
   var referee = Referee(run.scenario)
   while run.advance() {
@@ -79,14 +123,8 @@ fn check_storm(seed: Int) {
 
   referee.check_end(run.scenario)
   for index, audit in audits {
-    ride = run.rides[rides[index]]
-    audit.check_outcome(ride)
-    for id in 0..majority {
-      if audit.wanted.has(id) {
-        expect audit.confirmed.has(id)
-        expect not ride.questions.any(asked => asked.node < majority and asked.answer is :pending)
-      }
-    }
+    audit.check_outcome(run.rides[rides[index]])
+    audit.check_progress(weather.calm.steady, weather.calm_at, weather.calm.time_allowed)
   }
 }
 
@@ -99,7 +137,7 @@ test "the same holds for many fixed seeds" {
 
 test "a seed repeats a storm exactly" (seed: u32) {
   var rng = random.new(seed)
-  scenario = parse(storm(3, 2, edit rng))
+  scenario = parse(storm(3, edit rng).text)
   var first = Simulation(scenario, seed), second = Simulation(scenario, seed)
   while first.advance() {
     expect second.advance()
