@@ -6,6 +6,8 @@ pub type Chance = F64 where 0.0 <= it <= 1.0
 
 pub data Delay { shortest: Duration, longest: Duration } where 0s <= shortest <= longest
 
+pub const default_delay = Delay { shortest: 5ms, longest: 20ms }
+
 pub type Change =
   | delay(Delay)
   | loss(Chance)
@@ -14,7 +16,7 @@ pub type Change =
   | heal
 
 pub type Network {
-  delay: Delay = Delay { shortest: 5ms, longest: 20ms },
+  delay: Delay = default_delay,
   loss: Chance = 0.0,
   repeat: Chance = 0.0,
   sides: List<Int>? = none,

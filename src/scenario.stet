@@ -1,6 +1,6 @@
 // Reads a scenario: the nodes, and the rides and faults that they meet. README.md has the format.
 import time
-import ./network { Chance, Change, Delay }
+import ./network { Chance, Change, Delay, default_delay }
 import ./protocol { Cab, NodeId }
 
 const default_first_wait = 100ms
@@ -51,22 +51,29 @@ pub fn parse(source: Str) -> Scenario {
   if draft.nodes.is_empty() { fail Invalid { line_number: 1, reason: nodes_come_first } }
   draft.events.sort_by(event => event.at)
   first_wait = draft.first_wait else default_first_wait
-  end = draft.end else default_end(draft.events, first_wait)
+  end = draft.end else default_end(draft.events, first_wait, draft.nodes.size)
   scenario = Scenario { nodes: draft.nodes.keys(), events: draft.events, first_wait, end }
   scenario.check_timeline()
   scenario
 }
 
 // A node with no majority retries forever, so a run needs an end. That's at least an hour after the
-// last event, and late enough for the waits between retries to outgrow a ballot's four messages.
-fn default_end(events: [Event], first_wait: Duration) -> Duration {
-  var last_delay = 0s
+// last event, and late enough for a steady majority to answer.
+fn default_end(events: [Event], first_wait: Duration, node_count: Size) -> Duration {
+  last_at = events.last()?.at else 0s
+  var last_delay = default_delay.longest
   for event in events {
     if event.action is :network(:delay(delay)) { last_delay = delay.longest }
   }
 
-  retries = 4 * (last_delay / first_wait) + 100
-  (events.last()?.at else 0s) + max(first_wait * retries * retries, 1h)
+  // The waits have to outgrow a ballot's four messages, and by more if many nodes may interrupt it.
+  retries = last_delay * (4 + node_count / 4) / first_wait + 100
+  time_to_slow_down = first_wait * retries * retries
+
+  // After a long outage, the waits are long already. There has to be time for ten of them.
+  most_retries_so_far = (2 * (last_at / first_wait)).isqrt()
+  longest_wait = first_wait * (most_retries_so_far + 1) * 2
+  last_at + max(max(time_to_slow_down, longest_wait * 10), 1h)
 }
 
 // Refuses an event that couldn't happen, since skipping it would leave a fault untested.

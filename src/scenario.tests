@@ -43,6 +43,18 @@ test "events are put in order of time, and ties stay as they were written" {
   expect scenario.end == 2s + 1h
 }
 
+test "the default end allows for the default delay, as it does for one that's written" {
+  start = "nodes a b c\nretry 1us\n"
+  expect parse(start).end == parse("{start}at 0s delay 5ms 20ms").end
+  expect parse(start).end > 1h
+}
+
+test "the default end doesn't overflow for the longest times" {
+  names = List.filled_by(100, id => "n{id}").join(" ")
+  scenario = parse("nodes {names}\nretry {each("1us", "36000y")}\nat 36000y delay 36000y")
+  expect scenario.end > scenario.events[0].at
+}
+
 test problem {
   ""                                        => "1: {nodes_come_first}"
   "\nat 0s heal"                            => "2: {nodes_come_first}"

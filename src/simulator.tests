@@ -88,6 +88,18 @@ test "a run lasts long enough for a very patient node to retry" {
   expect ended.answers() == ["red", "red", "red"]
 }
 
+test "a run lasts long enough for the waits that an outage of years has built up" {
+  source = "nodes a b c\nretry 300ms\nat 0s loss 100%\nat 0s propose a zoo red\nat 2y loss 0%"
+  expect run(parse(source), each(1..=4)).answers() == ["red", "red", "red"]
+}
+
+test "a run lasts long enough for many rivals on a slow network" {
+  set_time_limit(120s)
+  names = List.filled_by(61, id => "n{id}").join(" ")
+  ended = run(parse("nodes {names}\nretry 500ms\nat 0s delay 30s\nat 0s propose n0 zoo red"), 1)
+  expect ended.answers() == List.filled(61, "red")
+}
+
 test "each ride has an agreement of its own" {
   ended = run_three("at 0s propose a zoo red\nat 0s propose b airport blue")
   expect ended.rides.map((_, ride) => ride.agreement.cab() else "-") == ["red", "blue"]
