@@ -44,12 +44,27 @@ test "exits with 1 if a ride is still waiting" with scenarios {
   })
 }
 
+test "exits with 1 even if the other rides got their cabs" with scenarios {
+  stdout = """
+    ride     cab   confirmed at   known to
+    zoo      red   0.040s         a b c
+    airport  blue  1.040s         b c
+    pier     -     still waiting
+
+    """
+  with_tool(() => {
+    expect run_command("", input: "{split}\nat 2s propose a pier green")
+      == CommandResult { exit_code: 1, stdout }
+  })
+}
+
 test "the same seed repeats a run, and another varies it" with scenarios {
   input = "nodes a b c\nat 0s loss 30%\nat 0s propose a zoo red\nat 0s propose b zoo blue"
   with_tool(() => {
     first = run_command("--seed 7", input: input)
     expect run_command("--seed 7", input: input) == first
     expect run_command("--seed 8", input: input) != first
+    expect run_command("--trace", input: input) == run_command("--trace --seed 1", input: input)
   })
 }
 
@@ -60,6 +75,13 @@ test "exits with 2 for a scenario that it can't use" with scenarios {
     expect run_command("missing") == refusal("\"missing\": no such file or folder")
     expect run_command("", input: "nodes a\nat 1s crash b")
       == refusal("line 2: there's no node called b")
+  })
+}
+
+test "exits with 2 for an option that it can't use" with scenarios {
+  with_tool(() => {
+    result = run_command(each("split --seed x", "split --fast"))
+    expect result.exit_code == 2 and result.stdout == "" and result.stderr != ""
   })
 }
 
@@ -115,5 +137,15 @@ test "a trace says why a message didn't arrive, and who retried" with scenarios 
     stdout = run_command("--trace", input: input).stdout
     expect stdout.contains("zoo: a -> b prepare 1.a {remark}\n")
     expect stdout.contains("zoo: a retries\n")
+  })
+}
+
+test "a trace shows a node finding out a cab that it missed" with scenarios {
+  input = "{split}\nat 2s heal\nat 3s ask a airport"
+  with_tool(() => {
+    stdout = run_command("--trace", input: input).stdout
+    expect stdout.contains("3.010s    airport: a -> b inquire\n")
+    expect stdout.contains("3.020s    airport: a confirms blue\n")
+    expect stdout.ends_with("asked a about airport at 3.000s: blue, at 3.020s\n")
   })
 }

@@ -31,3 +31,8 @@ test "a question is answered once its node knows, unless the node crashes first"
 
     """
 }
+
+test "a node that's down at the end is still listed as knowing the cab" {
+  scenario = parse("nodes a b c\nat 0s delay 10ms\nat 0s propose a zoo red\nat 1s crash b")
+  expect summary(run(scenario, 1)).ends_with("zoo   red  0.040s        a b c\n")
+}

@@ -38,7 +38,7 @@ type Draft {
 
 const nodes_come_first = "a scenario begins with its nodes, as in: nodes a b c"
 
-pub fn parse(source: Str) -> Scenario {
+pub fn parse(source: Str) -> Scenario uses nothing {
   var draft = Draft {}
   for index, line in source.lines() {
     line_number = index + 1

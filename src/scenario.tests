@@ -40,7 +40,7 @@ test "reads every kind of line" {
 test "events are put in order of time, and ties stay as they were written" {
   scenario = parse("nodes a\nat 2s crash a\nat 2s restart a\nat 1s heal")
   expect scenario.events.map(event => event.text) == ["heal", "crash a", "restart a"]
-  expect scenario.end == 2s + 1h
+  expect scenario.end == 2s + 1h and scenario.first_wait == 100ms
 }
 
 test "the default end allows for the default delay, as it does for one that's written" {
@@ -63,6 +63,7 @@ test problem {
   "nodes a|b"                               => "1: a node's name can't contain |"
   "nodes a\u{1b}"                           => "1: the line has a control character"
   "nodes a\nnodes b"                        => "2: nodes is set twice"
+  "nodes a\nretry 1s\nretry 2s"             => "3: retry is set twice"
   "nodes a\nend 1s\nend 2s"                 => "3: end is set twice"
   "nodes a\nend 1s\nat 1s heal"             => "3: the run ends at 1s"
   "nodes a\nat 2s propose a zoo red\nat 1s crash a" => "2: a is down at 2s"
@@ -84,6 +85,8 @@ test line_problem {
   "at 1s split a b c"     => "expected split NODES | NODES"
   "at 1s split a | b"     => "c is on no side of the split"
   "at 1s split a b | b c" => "b is named twice"
+  "at 1s heal a"          => "expected nothing after heal"
+  "at 1s loss -1%"        => "expected 0% to 100%, but found -1%"
   "at 1s loss 101%"       => "expected 0% to 100%, but found 101%"
   "at 1s loss nan%"       => "expected 0% to 100%, but found nan%"
   "at 1s repeat 0.5"      => "expected 0% to 100%, but found 0.5"

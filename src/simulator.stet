@@ -1,4 +1,5 @@
 // Plays a scenario in simulated time. Every choice comes from the seed, so a run can be repeated.
+// `uses nothing` keeps the real clock and the machine's random numbers out.
 import random { Rng }
 import ./agreement { Agreement, Input, Packet, PacketId }
 import ./network { Network, random_duration }
@@ -137,7 +138,7 @@ spec fn keeps_answers(was: [Question], now: [Question]) -> Bool {
     and every index, question in was { question.answer is :pending or now[index] == question }
 }
 
-pub fn Simulation.new(scenario: Scenario, seed: Int) -> Simulation {
+pub fn Simulation.new(scenario: Scenario, seed: Int) -> Simulation uses nothing {
   is_up = List.filled(scenario.nodes.size, true)
   var simulation = Simulation { scenario, is_up, rng: random.new(seed) }
   for event in scenario.events { simulation.schedule(event.at, :play(event)) }
@@ -145,7 +146,7 @@ pub fn Simulation.new(scenario: Scenario, seed: Int) -> Simulation {
 }
 
 // Does the next thing that's due. Returns false if the run is over.
-pub fn Simulation.advance(edit self) -> Bool {
+pub fn Simulation.advance(edit self) -> Bool uses nothing {
   @notes.clear()
   next = @queue.pop(is_sooner) else return false
   if next.at >= @scenario.end { return false }

@@ -105,6 +105,11 @@ test "each ride has an agreement of its own" {
   expect ended.rides.map((_, ride) => ride.agreement.cab() else "-") == ["red", "blue"]
 }
 
+test "one cab may win several rides" {
+  ended = run_three("at 0s propose a zoo red\nat 0s propose b airport red")
+  expect ended.rides.map((_, ride) => ride.agreement.cab() else "-") == ["red", "red"]
+}
+
 // The times of the notes that `is_wanted` picks out of a run.
 fn times_of(source: Str, seed: Int, is_wanted: fn(Note) -> Bool) -> List<Duration> {
   var simulation = Simulation(parse(source), seed), times = List<Duration>()

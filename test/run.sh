@@ -20,6 +20,12 @@ cmp traced replayed
 "$PROGRAM" "$examples/rush-hour.txt" --seed 7 > out
 sed '1,/^$/d' traced | diff - out
 
+# Output that can't be written is reported.
+status=0
+"$PROGRAM" "$examples/handover.txt" > /dev/full 2> complaint || status=$?
+test "$status" -eq 3
+grep -q '^rides: the output is incomplete' complaint
+
 # 20,000 rides, each with two rival proposers, through losses and restarts.
 awk 'BEGIN {
   print "nodes n0 n1 n2 n3 n4\nat 0s loss 10%\nat 0s repeat 10%"
