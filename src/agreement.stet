@@ -6,7 +6,7 @@ import ./history {
   History, a_legal_move_is_safe, a_majority_is_enough, an_offer_is_safe, evidence_lasts,
   only_one_cab_is_chosen,
 }
-import ./node { Node, Saved }
+import ./node { Node, Saved, due_answer }
 import ./protocol { Audience, Cab, Message, NodeId, Outgoing }
 
 pub type PacketId = Int
@@ -71,6 +71,14 @@ pub fn Agreement.step(edit self, id: NodeId, input: Input) -> PacketId? {
   // Nodes only affect each other by packets.
   claim every other, node in old @nodes {
     if other != id { identical(@nodes[other], node) }
+  }
+
+  // The answer to a request goes back to its sender alone.
+  claim if input is :receive(request_id) and (old @packets).get(request_id) is some(request) {
+    if due_answer(old @nodes[id].saved, request.message) is some(message) {
+      result is some(answer_id)
+        and @packets.get(answer_id) == Packet { from: id, to: :one(request.from), message }
+    }
   }
 
   // A node restarts with all that it saved, and nothing else.

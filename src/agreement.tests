@@ -9,6 +9,7 @@ fn Agreement.exchange(edit self, request: PacketId, ids: [NodeId]) -> PacketId {
   var next: PacketId? = none
   for id in ids {
     answer = @step(id, :receive(request)) else panic("the node didn't answer")
+    expect @packets[answer].to == :one(@packets[request].from)
     next = @step(@packets[request].from, :receive(answer)) else next
   }
 
