@@ -6,6 +6,9 @@
   even if the first proposer never comes back.
 - **Must every node learn each ride's cab?** We assume not. A node that missed the whole agreement
   finds out from the others when it's asked about the ride, or proposes for it.
+- **Must a ride be answered while new proposals for it keep coming?** We assume not. Each `propose`
+  starts a ballot at once, so proposals that come faster than a ballot can finish hold the ride up
+  until they stop. Only retries slow down.
 
 ## Rules that must always hold
 1. No ride ever has two confirmed cabs, whichever node you ask and whenever you ask it.
@@ -13,13 +16,15 @@
    even if it wanted another.
 3. A ride only gets a cab that somebody proposed for it, and that a majority of the nodes accepted.
 4. A node restarts with only what it saved, and still keeps every promise that it made.
-5. Once a majority can talk steadily, waiting rides get their answer.
+5. Once a majority can talk steadily, waiting rides get their answer, even if other nodes keep
+   crashing.
 6. The same scenario and seed always give the same run.
 
 ## Other rules
 - Rides are independent, so one cab may win several.
 - A node saves its promise, what it accepted, its last round, its count of retries, the cab it wants
   and the cab it has confirmed. A crash loses its ballot in progress and its unanswered questions.
+- A node retries for the cab that it was last told to propose, or else for the first that it heard of.
 - A second `propose` at a node starts a new ballot for the new cab. One for a ride whose cab the node
   already knows does nothing.
 - A scenario is refused, with the line's number, if it proposes at, asks or crashes a node that's
@@ -29,5 +34,6 @@
   is down when it arrives. One that's on its way outlives its sender's crash.
 - A node's messages to itself arrive at once, and the network's faults don't touch them.
 - A scenario's events come before any message or retry that's due at the same time.
-- A new `split` replaces the last one. `heal` leaves loss, repeats and delay as they are.
+- A new `split` replaces the last one. One of its sides may be empty. `heal` leaves loss, repeats and
+  delay as they are.
 - "known to" lists the nodes that have saved the cab by the end, including any that are down.
