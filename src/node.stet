@@ -54,6 +54,7 @@ pub type Node {
   is_asked: Bool = false,
 }
   claim @saved.confirmed is none or @phase is :idle
+  claim every method { @rival_round >= old @rival_round }
 
 // Starts a node from what it saved, which is `Saved {}` the first time.
 pub fn Node.new(id: NodeId, node_count: Size, take saved: Saved) -> Node {

@@ -72,6 +72,7 @@ test "a restarted node keeps its promise, and what it accepted" {
 test "the next ballot beats the one that a refusal named" {
   var node = Node(0, 3, Saved {})
   _ = node.receive(1, :refused(ballot(7, 2)))
+  _ = node.receive(2, :refused(ballot(3, 1)))
   expect node.propose("red") == to_all(:prepare(ballot(8, 0), "red"))
 }
 
