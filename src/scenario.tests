@@ -92,3 +92,8 @@ test line_problem {
   "at 1s repeat 0.5"      => "expected 0% to 100%, but found 0.5"
   "at 1s delay 2s 1s"     => "the shortest delay comes first"
 }
+
+test "a # inside a name doesn't start a comment" {
+  scenario = parse("nodes a\nat 0s propose a zoo cab#12  # The blue one")
+  expect scenario.events[0].action == :propose(0, "zoo", "cab#12")
+}
