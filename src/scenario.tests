@@ -97,3 +97,23 @@ test "a # inside a name doesn't start a comment" {
   scenario = parse("nodes a\nat 0s propose a zoo cab#12  # The blue one")
   expect scenario.events[0].action == :propose(0, "zoo", "cab#12")
 }
+
+test "every name is read just as it's written, with or without a comment after it" {
+  mark = each(List.filled_by(94, index => "{Char(u8('!' + index))}") + ["é", "№", "🚕"])
+  name = each("x{mark}y", "x{mark}", "{mark}y")
+  comment = each("", " #", "\t#note", " # at 2s crash {name}")
+  if name.starts_with("#") { return }  // That's a comment, and not a name.
+
+  node = name.replace("|", "/")  // Only a node's name can't contain |.
+  scenario = parse("""
+    nodes a {node}{comment}
+    at 0s propose {node} {name} {name}{comment}
+    at 0s ask {node} {name}{comment}
+    at 0s split a | {node}{comment}
+    at 0s crash {node}{comment}
+    at 0s restart {node}{comment}
+    """)
+  expect scenario.nodes == ["a", node]
+  expect scenario.events.map(event => event.action)
+    == [:propose(1, name, name), :ask(1, name), :network(:split([0, 1])), :crash(1), :restart(1)]
+}
