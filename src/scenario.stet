@@ -42,8 +42,7 @@ pub fn parse(source: Str) -> Scenario uses nothing {
   var draft = Draft {}
   for index, line in source.lines() {
     line_number = index + 1
-    (content, _) = line.cut('#')
-    draft.read_line(content.words().list(), line_number) catch mistake {
+    draft.read_line(words_before_comment(line), line_number) catch mistake {
       fail Invalid { line_number, reason: mistake.reason }
     }
   }
@@ -55,6 +54,13 @@ pub fn parse(source: Str) -> Scenario uses nothing {
   scenario = Scenario { nodes: draft.nodes.keys(), events: draft.events, first_wait, end }
   scenario.check_timeline()
   scenario
+}
+
+// Only a # that begins a word begins a comment, so that a name such as cab#12 stays whole.
+fn words_before_comment(line: Str) -> List<Str> {
+  var words = line.words().list()
+  if words.find_where(word => word.starts_with("#")) is some(index) { words.truncate(index) }
+  words
 }
 
 // A node with no majority retries forever, so a run needs an end. That's at least an hour after the
