@@ -178,3 +178,8 @@ test "rivals that start together don't retry together" (seed: u32) {
   expect times_of(source, seed, note => note is :retried(_, 0))
     != times_of(source, seed, note => note is :retried(_, 1))
 }
+
+test "a run lasts long enough for a message that was sent before the network sped up" {
+  ended = run_three("at 0s delay 2h\nat 0s propose a zoo red\nat 1s crash a\nat 2s delay 10ms")
+  expect ended.answers() == ["-", "red", "red"]
+}
