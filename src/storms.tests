@@ -4,6 +4,8 @@ import ./audit { Audit }
 import ./network { Delay }
 import ./protocol { NodeId }
 import ./referee { Referee }
+import ./report { summary }
+import ./samples
 import ./scenario { Ride, parse }
 import ./simulator { Simulation }
 
@@ -145,4 +147,49 @@ test "a seed repeats a storm exactly" (seed: u32) {
   }
 
   expect not second.advance()
+}
+
+// From a microsecond to about ten days, with each power of ten as likely as any other.
+fn time_of_any_scale(edit rng: Rng) -> Duration {
+  1us * rng.between(1, 9) * 10.pow(rng.between(0, 11))
+}
+
+// A few events, whose gaps and delays are of any scale, and then a network that loses nothing.
+fn sparse_storm(edit rng: Rng) -> Text {
+  names = List.filled_by(rng.between(1, 5), id => "n{id}")
+  first_wait = rng.between(1, 100) * 1s
+  var text = "nodes {names.join(" ")}\nretry {first_wait}\n", now = 0s
+  var is_up = List.filled(names.size, true)
+  text.add("at 0s delay {time_of_any_scale(edit rng)}\nat 0s propose n0 zoo first\n")
+  for number in 0..rng.below(10) {
+    now += time_of_any_scale(edit rng)
+    id = rng.below(names.size)
+    event = match rng.below(8) {
+      _ if not is_up[id] => "restart n{id}"
+      0 | 1 => "crash n{id}"
+      2 => split(names, List.filled_by(names.size, _ => rng.chance(0.5)))
+      3 => "heal"
+      4 => "loss {[0, 50, 100][rng.below(3)]}%"
+      5 => "delay 0s {time_of_any_scale(edit rng)}"
+      6 => "ask n{id} zoo"
+      else => "propose n{id} zoo cab-{number}"
+    }
+
+    is_up[id] = not event.starts_with("crash")
+    text.add("at {now} {event}\n")
+  }
+
+  now += time_of_any_scale(edit rng)
+  "{text}at {now} loss 0%\nat {now} delay {first_wait * rng.below(80) / 10}\n"
+}
+
+test "running on past the default end changes nothing that the engineer reads" {
+  set_time_limit(120s)
+  for seed in 0..500 {
+    var rng = random.new(seed)
+    text = sparse_storm(edit rng)
+    scenario = parse(text)
+    longer = parse("{text}end {scenario.end * 2 + 300h}")
+    expect summary(samples.run(scenario, seed)) == summary(samples.run(longer, seed))
+  }
 }
