@@ -66,10 +66,13 @@ fn words_before_comment(line: Str) -> List<Str> {
 // A node with no majority retries forever, so a run needs an end. That's at least an hour after the
 // last event, and late enough for a steady majority to answer.
 fn default_end(events: [Event], first_wait: Duration, node_count: Size) -> Duration {
-  last_at = events.last()?.at else 0s
-  var last_delay = default_delay.longest
+  var steady_at = events.last()?.at else 0s, last_delay = default_delay.longest
   for event in events {
-    if event.action is :network(:delay(delay)) { last_delay = delay.longest }
+    :network(:delay(delay)) = event.action else continue
+
+    // When the network speeds up, the messages that are on their way still take as long as before.
+    if delay.longest < last_delay { steady_at = max(steady_at, event.at + last_delay) }
+    last_delay = delay.longest
   }
 
   // The waits have to outgrow a ballot's four messages, and by more if many nodes may interrupt it.
@@ -77,9 +80,9 @@ fn default_end(events: [Event], first_wait: Duration, node_count: Size) -> Durat
   time_to_slow_down = first_wait * retries * retries
 
   // After a long outage, the waits are long already. There has to be time for ten of them.
-  most_retries_so_far = (2 * (last_at / first_wait)).isqrt()
+  most_retries_so_far = (2 * (steady_at / first_wait)).isqrt()
   longest_wait = first_wait * (most_retries_so_far + 1) * 2
-  last_at + max(max(time_to_slow_down, longest_wait * 10), 1h)
+  steady_at + max(max(time_to_slow_down, longest_wait * 10), 1h)
 }
 
 // Refuses an event that couldn't happen, since skipping it would leave a fault untested.
