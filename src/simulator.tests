@@ -183,3 +183,11 @@ test "a run lasts long enough for a message that was sent before the network spe
   ended = run_three("at 0s delay 2h\nat 0s propose a zoo red\nat 1s crash a\nat 2s delay 10ms")
   expect ended.answers() == ["-", "red", "red"]
 }
+
+test "proposals that keep coming don't hold a ride up" (seed: u32) {
+  // A ballot takes 4s, and a new proposal comes every second.
+  var source = "nodes a b c\nend 1h\nat 0s delay 1s\n"
+  for second in 0..3600 { source.add("at {second}s propose a zoo red\n") }
+
+  expect run(parse(source), seed).answers() == ["red", "red", "red"]
+}
