@@ -53,7 +53,8 @@ pub fn Audit.check_progress(self, steady: [NodeId], calm_at: Duration, time_allo
     deadline = max(heard_at, calm_at) + time_allowed
     expect @confirmed_at.get(id) is some(at) and at < deadline
     for question in @questions.filter(asked => steady.has(asked.node)) {
-      expect question.answer is :given(_, at) | :crashed(at) and at < deadline
+      due = max(deadline, question.asked_at + time_allowed)
+      expect question.answer is :given(_, at) | :crashed(at) and at < due
     }
   }
 }

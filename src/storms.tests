@@ -77,7 +77,7 @@ fn storm(node_count: Size, edit rng: Rng) -> Storm {
   Storm { text, calm, calm_at: now }
 }
 
-// The run goes on after the crashes stop, for a ride that the majority only hears of late.
+// The run goes on after the crashes and requests stop, for a ride that the majority hears of late.
 fn Calm.lines(self, start: Duration, names: [Text], is_up: [Bool], edit rng: Rng) -> Text {
   is_inside = List.filled_by(names.size, id => @steady.has(id) or rng.chance(0.5))
   var text = """
@@ -94,6 +94,25 @@ fn Calm.lines(self, start: Duration, names: [Text], is_up: [Bool], edit rng: Rng
       at = start + @beat * count
       text.add("at {at} crash {name}\nat {at} restart {name}\n")
     }
+  }
+
+  if rng.chance(0.3) { text.add(@requests(start, is_up, edit rng)) }
+  text
+}
+
+// Proposals and questions about one ride that keep coming, faster than a ballot can finish. They go
+// to some of the nodes that are up, whether those are steady or not.
+fn Calm.requests(self, start: Duration, was_up: [Bool], edit rng: Rng) -> Text {
+  var ids = List.filled_by(was_up.size, id => NodeId(id)), text = ""
+  ids.retain(id => @steady.has(id) or was_up[id])
+  rng.shuffle(edit ids)
+  ids.truncate(rng.between(1, ids.size))
+  ride = rides[rng.below(rides.size)]
+  gap = @delay.longest
+  for count in 0..@time_allowed / gap {
+    id = ids[rng.below(ids.size)]
+    request = if rng.chance(0.1) { "ask n{id} {ride}" } else { "propose n{id} {ride} late-{count}" }
+    text.add("at {start + gap * count} {request}\n")
   }
 
   text
