@@ -6,9 +6,6 @@
   even if the first proposer never comes back.
 - **Must every node learn each ride's cab?** We assume not. A node that missed the whole agreement
   finds out from the others when it's asked about the ride, or proposes for it.
-- **Must a ride be answered while new proposals for it keep coming?** We assume not. Each `propose`
-  starts a ballot at once, so proposals that come faster than a ballot can finish hold the ride up
-  until they stop. Only retries slow down.
 
 ## Rules that must always hold
 1. No ride ever has two confirmed cabs, whichever node you ask and whenever you ask it.
@@ -17,16 +14,18 @@
 3. A ride only gets a cab that somebody proposed for it, and that a majority of the nodes accepted.
 4. A node restarts with only what it saved, and still keeps every promise that it made.
 5. Once a majority can talk steadily, waiting rides get their answer, even if other nodes keep
-   crashing.
+   crashing, or new proposals keep coming.
 6. The same scenario and seed always give the same run.
 
 ## Other rules
 - Rides are independent, so one cab may win several.
-- A node saves its promise, what it accepted, its last round, its count of retries, the cab it wants
-  and the cab it has confirmed. A crash loses its ballot in progress and its unanswered questions.
+- A node saves its promise, what it accepted, its last round, its count of retries, whether it has
+  proposed since the last one, the cab it wants and the cab it has confirmed. A crash loses its
+  ballot in progress and its unanswered questions.
 - A node retries for the cab that it was last told to propose, or else for the first that it heard of.
-- A second `propose` at a node starts a new ballot for the new cab. One for a ride whose cab the node
-  already knows does nothing.
+- Between two of a node's retries for a ride, only the first `propose` starts a ballot. A later one
+  sends that ballot's `prepare` again and changes the cab that the node wants, though not a cab that
+  the ballot has already asked for. One for a ride whose cab the node already knows does nothing.
 - A scenario is refused, with the line's number, if it proposes at, asks or crashes a node that's
   down, restarts one that's up, asks about a ride that no line proposes for, or has an event at or
   after `end`.

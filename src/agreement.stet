@@ -95,6 +95,20 @@ pub fn Agreement.step(edit self, id: NodeId, input: Input) -> PacketId? {
     old @nodes[id].saved.wanted is not some(cab) or @nodes[id].saved.wanted == cab
   }
 
+  // However often it's told to propose, a node starts at most one ballot between two retries.
+  claim if message_of(@packets, result) is some(:prepare(ballot, _)) {
+    ballot.proposer == id and ballot.round == @nodes[id].saved.last_round
+  }
+
+  claim if input is not :retry {
+    is_same_ballot = @nodes[id].saved.last_round == old @nodes[id].saved.last_round
+    if old @nodes[id].saved.has_proposed_since_retry {
+      is_same_ballot and @nodes[id].saved.has_proposed_since_retry
+    } else {
+      is_same_ballot or @nodes[id].saved.has_proposed_since_retry
+    }
+  }
+
   spec was = @nodes[id]
   spec earlier = with_input(@history, input)
   proof if input is :propose(cab) { an_offer_is_safe(@history, earlier, cab) }

@@ -14,6 +14,8 @@ pub data Saved {
   confirmed: Cab? = none,
   // If this were lost, a node that kept crashing could keep interrupting everyone else's ballots.
   retries: Int = 0,
+  // So could one that was told to propose each time it restarted, if this were lost.
+  has_proposed_since_retry: Bool = false,
 }
 
 // The promises collected for a ballot, and the highest accepted proposal that they reported.
@@ -63,24 +65,54 @@ pub fn Node.new(id: NodeId, node_count: Size, take saved: Saved) -> Node {
   Node { id, node_count, saved }
 }
 
-// Tries to get the ride this cab, unless it's known to have one.
+// Tries to get the ride this cab, unless it's known to have one. Each new ballot interrupts those
+// before it, so between two retries only the first proposal starts one. Later ones send its
+// `prepare` again, in case that was lost.
 pub fn Node.propose(edit self, cab: Cab) -> Outgoing? {
-  claim if old @saved.confirmed is none {
+  claim if old @saved.confirmed is not none {
+    result is none and identical(self, old self)
+  } else if old @saved.has_proposed_since_retry {
+    result == Outgoing { to: :everyone, message: :prepare(old @latest_ballot(), cab) }
+      and @saved == Saved { ..(old @saved), wanted: cab }
+      and only_changes_cab(old @phase, @phase, cab)
+  } else {
     @phase is :preparing(promises)
       and promises.wanted == cab
       and promises.from.is_empty()
       and promises.reports.is_empty()
       and @saved.wanted == cab
+      and @saved.has_proposed_since_retry
       and result == Outgoing { to: :everyone, message: :prepare(promises.ballot, cab) }
-  } else {
-    result is none and identical(self, old self)
   }
 
   if @saved.confirmed is not none { return none }
-  round = max(max(@saved.last_round, @saved.acceptor.promised.round), @rival_round) + 1
-  ballot = Ballot { round, proposer: @id }
-  @saved.last_round = round
   @saved.wanted = cab
+  if not @saved.has_proposed_since_retry {
+    @saved.has_proposed_since_retry = true
+    return @start_ballot(cab)
+  }
+
+  if edit @phase is :preparing(promises) { promises.wanted = cab }
+  Outgoing { to: :everyone, message: :prepare(@latest_ballot(), cab) }
+}
+
+fn Node.latest_ballot(self) -> Ballot { Ballot { round: @saved.last_round, proposer: @id } }
+
+// The ballot in progress goes on, and is for the new cab unless it has already asked for one.
+spec fn only_changes_cab(was: Phase, now: Phase, cab: Cab) -> Bool {
+  :preparing(before) = was else return identical(now, was)
+  now is :preparing(after)
+    and after.wanted == cab
+    and after.ballot == before.ballot
+    and after.from == before.from
+    and after.reports == before.reports
+}
+
+fn Node.start_ballot(edit self, cab: Cab) -> Outgoing {
+  proved require @saved.confirmed is none
+
+  @saved.last_round = max(max(@saved.last_round, @saved.acceptor.promised.round), @rival_round) + 1
+  ballot = @latest_ballot()
   @phase = :preparing(Promises { ballot, wanted: cab })
   Outgoing { to: :everyone, message: :prepare(ballot, cab) }
 }
@@ -132,7 +164,8 @@ pub fn Node.retry(edit self) -> Outgoing? {
 
   if not @is_waiting() { return none }
   @saved.retries += 1
-  if @saved.wanted is some(cab) { @propose(cab) } else { @ask() }
+  @saved.has_proposed_since_retry = false
+  if @saved.wanted is some(cab) { @start_ballot(cab) } else { @ask() }
 }
 
 // True if this is the cab of the highest ballot that was reported, or `wanted` if none was.

@@ -56,7 +56,9 @@ test "a restarted node never reuses a ballot" {
   _ = node.propose("red")
   node = node.restarted()
   expect node.phase is :idle
-  expect node.propose("blue") == to_all(:prepare(ballot(2, 0), "blue"))
+  expect node.retry() == to_all(:prepare(ballot(2, 0), "red"))
+  node = node.restarted()
+  expect node.propose("blue") == to_all(:prepare(ballot(3, 0), "blue"))
 }
 
 test "a restarted node keeps its promise, and what it accepted" {
@@ -110,8 +112,30 @@ test "a retry is for the node's own cab, whatever rivals have asked for" {
 test "a second proposal replaces the cab that a node wants" {
   var node = Node(0, 3, Saved {})
   _ = node.propose("red")
-  expect node.propose("blue") == to_all(:prepare(ballot(2, 0), "blue"))
-  expect node.retry() == to_all(:prepare(ballot(3, 0), "blue"))
+  expect node.receive(1, :promise(ballot(1, 0), none)) is none
+  expect node.propose("blue") == to_all(:prepare(ballot(1, 0), "blue"))
+  expect node.receive(2, :promise(ballot(1, 0), none)) == to_all(:accept(proposal(1, 0, "blue")))
+  expect node.retry() == to_all(:prepare(ballot(2, 0), "blue"))
+}
+
+test "a second proposal doesn't change the cab that a ballot has asked for" {
+  var node = Node(0, 1, Saved {})
+  red = proposal(1, 0, "red")
+  _ = node.propose("red")
+  expect node.receive(0, :promise(red.ballot, none)) == to_all(:accept(red))
+  _ = node.propose("blue")
+  expect node.receive(0, :accepted(red)) == to_all(:confirmed("red"))
+}
+
+test "between two retries, only the first proposal starts a ballot, even across restarts" {
+  var node = Node(0, 3, Saved {})
+  restarts = each(false, true)
+  for round in [1, 3, 5] {
+    expect node.propose("red") == to_all(:prepare(ballot(round, 0), "red"))
+    if restarts { node = node.restarted() }
+    expect node.propose("blue") == to_all(:prepare(ballot(round, 0), "blue"))
+    expect node.retry() == to_all(:prepare(ballot(round + 1, 0), "blue"))
+  }
 }
 
 test "a node waits longer after each retry, even across restarts, until it knows the cab" {

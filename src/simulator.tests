@@ -191,3 +191,15 @@ test "proposals that keep coming don't hold a ride up" (seed: u32) {
 
   expect run(parse(source), seed).answers() == ["red", "red", "red"]
 }
+
+test "the others hear of a ride from a second proposal, if the first was lost" {
+  ended = run_three("""
+    at 0s loss 100%
+    at 0s propose a zoo red
+    at 1ms loss 0%
+    {each("", "at 1ms crash a\nat 1ms restart a")}
+    at 1ms propose a zoo blue
+    at 2ms crash a
+    """)
+  expect ended.answers() == ["-", "blue", "blue"]
+}
