@@ -56,6 +56,7 @@ pub type Node {
   is_asked: Bool = false,
 }
   claim @saved.confirmed is none or @phase is :idle
+  claim @saved.wanted is not none or @phase is :idle
   claim every method { @rival_round >= old @rival_round }
 
 // Starts a node from what it saved, which is `Saved {}` the first time.
@@ -109,7 +110,7 @@ spec fn only_changes_cab(was: Phase, now: Phase, cab: Cab) -> Bool {
 }
 
 fn Node.start_ballot(edit self, cab: Cab) -> Outgoing {
-  proved require @saved.confirmed is none
+  proved require @saved.confirmed is none and @saved.wanted == cab
 
   @saved.last_round = max(max(@saved.last_round, @saved.acceptor.promised.round), @rival_round) + 1
   ballot = @latest_ballot()

@@ -32,9 +32,16 @@ pub type RideState {
   pub readonly agreement: Agreement,
   pub readonly confirmed_at: Duration? = none,
   pub readonly questions: List<Question> = [],
-  // Each node's retry timer. A `time_out` that isn't listed here was lost in a crash.
-  timers: List<TaskId?>,
+  // For each node, the place in `questions` before which none of its own is pending.
+  pending_from: List<Size>,
 }
+  claim @pending_from.size == @agreement.nodes.size
+  claim every start in @pending_from { start <= @questions.size }
+  claim every index, question in @questions {
+    if question.answer is :pending {
+      @pending_from.get(question.node) is some(start) and start <= index
+    }
+  }
   // A question is only given its node's confirmed cab, and never waits once there is one.
   claim every question in @questions {
     question.node < @agreement.nodes.size
@@ -61,7 +68,7 @@ spec fn Answer.fits(self, confirmed: Cab?) -> Bool {
 }
 
 fn RideState.new(node_count: Size) -> RideState {
-  RideState { agreement: Agreement(node_count), timers: List.filled(node_count, none) }
+  RideState { agreement: Agreement(node_count), pending_from: List.filled(node_count, 0) }
 }
 
 fn RideState.ask(edit self, node: NodeId, now: Duration) {
@@ -71,8 +78,7 @@ fn RideState.ask(edit self, node: NodeId, now: Duration) {
 }
 
 fn RideState.crash(edit self, node: NodeId, now: Duration) {
-  @timers[node] = none
-  answer_pending(edit @questions, node, :crashed(now))
+  answer_pending(edit @questions, edit @pending_from[node], node, :crashed(now))
 }
 
 // Gives a node an input, and answers its questions if it learns the cab.
@@ -81,21 +87,30 @@ fn RideState.step(edit self, node: NodeId, input: Input, now: Duration) -> Packe
   sent = @agreement.step(node, input)
   if not knew_cab and @agreement.nodes[node].saved.confirmed is some(cab) {
     @confirmed_at = @confirmed_at else now
-    answer_pending(edit @questions, node, :given(cab, now))
+    answer_pending(edit @questions, edit @pending_from[node], node, :given(cab, now))
   }
 
   sent
 }
 
-fn answer_pending(edit questions: List<Question>, node: NodeId, answer: Answer) {
+// Moves `start` past the questions that it has seen, so that no node goes through one twice.
+fn answer_pending(edit questions: List<Question>, edit start: Size, node: NodeId, answer: Answer) {
+  proved require start <= questions.size
+  proved require every index, question in questions {
+    if question.node == node and question.answer is :pending { start <= index }
+  }
+
+  claim start == questions.size
   claim questions == (old questions).map(question => {
     is_answered = question.node == node and question.answer is :pending
     if is_answered { Question { ..question, answer } } else { question }
   })
 
-  for edit question in questions {
+  for edit question in questions[start..] {
     if question.node == node and question.answer is :pending { question.answer = answer }
   }
+
+  start = questions.size
 }
 
 pub type Fate = delivered | lost | cut_off | receiver_down
@@ -113,6 +128,9 @@ pub type Simulation {
   pub readonly rides: Map<Ride, RideState> = Map(),
   pub readonly notes: List<Note> = [],  // These are from the latest `advance`.
   is_up: List<Bool>,
+  // For each node, the rides that it's waiting on, with the `time_out` of each one's next retry.
+  // It has saved all that matters of the others, so a crash or a restart only touches these.
+  timers: List<Map<RideId, TaskId>>,
   network: Network = Network(),
   rng: Rng,
   queue: Heap<Scheduled> = Heap(),
@@ -140,7 +158,8 @@ spec fn keeps_answers(was: [Question], now: [Question]) -> Bool {
 
 pub fn Simulation.new(scenario: Scenario, seed: Int) -> Simulation uses nothing {
   is_up = List.filled(scenario.nodes.size, true)
-  var simulation = Simulation { scenario, is_up, rng: random.new(seed) }
+  timers = List.filled(scenario.nodes.size, Map<RideId, TaskId>())
+  var simulation = Simulation { scenario, is_up, timers, rng: random.new(seed) }
   for event in scenario.events { simulation.schedule(event.at, :play(event)) }
   simulation
 }
@@ -175,11 +194,12 @@ fn Simulation.play(edit self, event: Event) {
     :ask(node, ride) => @ask(@find_or_add(ride), node)
     :crash(node) => {
       @is_up[node] = false
-      for _, edit ride in @rides { ride.crash(node, @now) }
+      for ride_id in @timers[node].keys() { @rides.value_at(ride_id).crash(node, @now) }
     }
     :restart(node) => {
       @is_up[node] = true
-      for ride_id in 0..@rides.size { @step(ride_id, node, :restart) }
+      lost_timers = replace(edit @timers[node], Map())
+      for ride_id in lost_timers.keys().sorted() { @step(ride_id, node, :restart) }
     }
     :network(change) => @network.apply(change)
   }
@@ -208,10 +228,9 @@ table fate_on_arrival(is_connected: Bool, is_up: Bool) -> Fate {
 }
 
 fn Simulation.time_out(edit self, ride_id: RideId, node: NodeId, timer: TaskId) {
-  edit ride = @rides.value_at(ride_id)
-  if ride.timers[node] != timer { return }
-  ride.timers[node] = none
-  if ride.agreement.nodes[node].is_waiting() { @notes.push(:retried(ride_id, node)) }
+  if not @is_up[node] or @timers[node].get(ride_id) != timer { return }
+  @timers[node].swap_remove(ride_id)
+  @notes.push(:retried(ride_id, node))
   @step(ride_id, node, :retry)
 }
 
@@ -224,7 +243,7 @@ fn Simulation.step(edit self, ride_id: RideId, node: NodeId, input: Input) {
   }
 
   if sent is some(packet_id) { @send(ride_id, packet_id) }
-  @set_timer(ride_id, node)
+  @update_timer(ride_id, node)
 }
 
 fn Simulation.send(edit self, ride_id: RideId, packet_id: PacketId) {
@@ -251,11 +270,15 @@ fn Simulation.send(edit self, ride_id: RideId, packet_id: PacketId) {
   @schedule(longest, :discard(ride_id, packet_id))
 }
 
-// The wait is random, so that rival proposers don't keep interrupting each other.
-fn Simulation.set_timer(edit self, ride_id: RideId, node: NodeId) {
-  ride = @rides.value_at(ride_id)
-  if ride.timers[node] is not none or not ride.agreement.nodes[node].is_waiting() { return }
-  patience = ride.agreement.nodes[node].patience(@scenario.first_wait)
-  timer = @schedule(random_duration(patience, patience * 2, edit @rng), :time_out(ride_id, node))
-  @rides.value_at(ride_id).timers[node] = timer
+// A node has a timer for just as long as it's waiting on the ride.
+fn Simulation.update_timer(edit self, ride_id: RideId, node: NodeId) {
+  state = @rides.value_at(ride_id).agreement.nodes[node]
+  if not state.is_waiting() {
+    @timers[node].swap_remove(ride_id)
+  } else if not @timers[node].has(ride_id) {
+    // The wait is random, so that rival proposers don't keep interrupting each other.
+    patience = state.patience(@scenario.first_wait)
+    timer = @schedule(random_duration(patience, patience * 2, edit @rng), :time_out(ride_id, node))
+    @timers[node][ride_id] = timer
+  }
 }
