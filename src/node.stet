@@ -242,6 +242,16 @@ pub fn Node.receive(edit self, from: NodeId, message: Message) -> Outgoing? {
   claim if message is :confirmed(_) { @saved.confirmed is not none }
   claim if message is :refused(promised) and @is_waiting() { @rival_round >= promised.round }
 
+  // No message makes it give up a ballot, or forget an acceptance, unless it learns the cab.
+  claim if old @phase is not :idle and @phase is :idle { @saved.confirmed is not none }
+  claim if old @phase is :accepting(votes) and message != :accepted(votes.proposal) {
+    @saved.confirmed is not none or identical(@phase, old @phase)
+  }
+
+  claim if old @phase is :preparing(_) and @phase is :accepting(_) {
+    result is some(sent) and sent.message is :accept(_)
+  }
+
   // The promise that completes a majority leads to a request, and the acceptance that completes one
   // confirms the cab. Everyone is told of both.
   claim if old @phase is :preparing(promises) and message is :promise(ballot, _) {
