@@ -56,7 +56,8 @@ pub type RideState {
   // A ride has a time of confirmation as soon as it has a cab.
   claim (@confirmed_at is none) == @agreement.nodes.all(node => node.saved.confirmed is none)
   claim every method {
-    keeps_cabs(old @agreement, @agreement) and keeps_answers(old @questions, @questions)
+    keeps_cabs_and_promises(old @agreement, @agreement)
+      and keeps_answers(old @questions, @questions)
   }
 
 spec fn Answer.fits(self, confirmed: Cab?) -> Bool {
@@ -136,18 +137,20 @@ pub type Simulation {
   queue: Heap<Scheduled> = Heap(),
   next_task_id: TaskId = 0,
 }
-  // No ride is dropped or started over, so confirmed cabs and answers last for the whole run.
+  // No ride is dropped or started over, so cabs, promises and answers last for the whole run.
   claim every method {
     every name, was in old @rides {
       @rides.get(name) is some(now)
-        and keeps_cabs(was.agreement, now.agreement)
+        and keeps_cabs_and_promises(was.agreement, now.agreement)
         and keeps_answers(was.questions, now.questions)
     }
   }
 
-spec fn keeps_cabs(was: Agreement, now: Agreement) -> Bool {
+spec fn keeps_cabs_and_promises(was: Agreement, now: Agreement) -> Bool {
   now.nodes.size == was.nodes.size and every id, node in was.nodes {
-    if node.saved.confirmed is some(cab) { now.nodes[id].saved.confirmed == cab }
+    saved = now.nodes[id].saved
+    (node.saved.confirmed is none or saved.confirmed == node.saved.confirmed)
+      and not saved.acceptor.promised.is_older(node.saved.acceptor.promised)
   }
 }
 
