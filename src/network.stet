@@ -30,6 +30,9 @@ pub fn Network.apply(edit self, change: Change) {
   claim change is :loss(_) or @loss == old @loss
   claim change is :repeat(_) or @repeat == old @repeat
   claim change is :split(_) | :heal or @sides == old @sides
+  claim change is not :heal or every from: NodeId {
+    every to: NodeId { @connects(from, to) }
+  }
 
   match change {
     :delay(delay) => @delay = delay
