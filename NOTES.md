@@ -6,6 +6,12 @@
   even if the first proposer never comes back.
 - **Must every node learn each ride's cab?** We assume not. A node that missed the whole agreement
   finds out from the others when it's asked about the ride, or proposes for it.
+- **How soon must a ride be answered on a slow network?** We set no limit. Every node that hears of
+  a ride becomes a rival, and waits only grow linearly. With no faults and `delay 1s`, one proposal
+  takes about a minute among 3 nodes, and an hour among 201. Setting `retry` near the delay brings
+  the first to 10s. Doubling the waits would too, but answers would come later after an outage.
+- **Are names that look the same one name?** We assume not, and compare them byte for byte. So `Zoo`
+  and `zoo` are two rides, each with its own cab, and so are Unicode's two ways to write `café`.
 
 ## Rules that must always hold
 1. No ride ever has two confirmed cabs, whichever node you ask and whenever you ask it.
@@ -36,3 +42,4 @@
 - A new `split` replaces the last one. One of its sides may be empty. `heal` leaves loss, repeats and
   delay as they are.
 - "known to" lists the nodes that have saved the cab by the end, including any that are down.
+- Times are kept to the microsecond, and printed rounded down to the millisecond.
