@@ -1,17 +1,7 @@
 # Notes
 
 ## Open questions
-- **Must a majority answer a ride that it has never heard of?** It can't. We take "waiting rides" to
-  be those that at least one node of the majority has heard of. Any such node takes the ride over,
-  even if the first proposer never comes back.
-- **Must every node learn each ride's cab?** We assume not. A node that missed the whole agreement
-  finds out from the others when it's asked about the ride, or proposes for it.
-- **How soon must a ride be answered on a slow network?** We set no limit. Every node that hears of
-  a ride becomes a rival, and waits only grow linearly. With no faults and `delay 1s`, one proposal
-  takes about a minute among 3 nodes, and an hour among 201. Setting `retry` near the delay brings
-  the first to 10s. Doubling the waits would too, but answers would come later after an outage.
-- **Are names that look the same one name?** We assume not, and compare them byte for byte. So `Zoo`
-  and `zoo` are two rides, each with its own cab, and so are Unicode's two ways to write `café`.
+None.
 
 ## Rules that must always hold
 1. No ride ever has two confirmed cabs, whichever node you ask and whenever you ask it.
@@ -22,9 +12,21 @@
 5. Once a majority can talk steadily, waiting rides get their answer, even if other nodes keep
    crashing, or new proposals keep coming.
 6. The same scenario and seed always give the same run.
+7. Every seed that `--runs` counts or names gives that same result when it's run alone with `--seed`.
+8. Expectations only watch. They never change what happens in a run or when it ends, and they only
+   add to the end of what's printed.
+9. An expectation is reported as held exactly when it held in every run.
 
 ## Other rules
 - Rides are independent, so one cab may win several.
+- A majority needn't answer a ride that none of its nodes has heard of. Any node that has heard of
+  it takes it over, even if the first proposer never comes back.
+- A node needn't learn every cab. One that missed the whole agreement finds out from the others when
+  it's asked about the ride, or proposes for it.
+- A slow network has no deadline. With no faults and `delay 1s`, one proposal takes about a minute
+  among 3 nodes, and an hour among 201. Setting `retry` near the delay brings the first to 10s.
+- Names are compared byte for byte. So `Zoo` and `zoo` are two rides, each with its own cab, and so
+  are Unicode's two ways to write `café`.
 - A node saves its promise, what it accepted, its last round, its count of retries, whether it has
   proposed since the last one, the cab it wants and the cab it has confirmed. A crash loses its
   ballot in progress and its unanswered questions.
@@ -42,4 +44,15 @@
 - A new `split` replaces the last one. One of its sides may be empty. `heal` leaves loss, repeats and
   delay as they are.
 - "known to" lists the nodes that have saved the cab by the end, including any that are down.
-- Times are kept to the microsecond, and printed rounded down to the millisecond.
+- Times are kept and compared to the microsecond, and printed rounded down to the millisecond. So a
+  wait that's printed as `0.040s` may fail `within 40ms`, and two that print alike needn't be a tie.
+- Rides are listed in the order of their first `propose` or `ask`. An `ask` doesn't start a wait.
+- A scenario is refused, with the line's number, if an expectation names an unknown node, a ride that
+  no line proposes for or a cab that no line proposes for that ride, or has an `at` or `by` time at
+  or after the end, whether that's written or the default. A `within` time may be of any length.
+- Expectations may repeat or contradict each other, and each is judged on its own.
+- `--runs` lists a ride's cabs with the most runs first, and ties go to the lower first seed. Runs
+  that left it waiting come last, and aren't among its waits. An even count's median is the lower
+  middle wait, and a tie for longest goes to the lowest seed.
+- `--runs` is refused if it's below 1, if its last seed is larger than `--seed` allows, or with
+  `--trace`.
