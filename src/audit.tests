@@ -9,6 +9,7 @@ pub type Audit {
   ride: Ride,
   majority: Int,
   offered: Set<Cab> = Set(),
+  offered_at: List<Duration> = [],
   // The cab that each node was last told to propose, or else the first that it heard of.
   wanted: Map<NodeId, Cab> = Map(),
   heard_at: Map<NodeId, Duration> = Map(),
@@ -41,7 +42,9 @@ pub fn Audit.see(edit self, note: Note, now: Duration) {
 pub fn Audit.check_outcome(self, ride: RideState) {
   for id, node in ride.agreement.nodes { expect node.saved.confirmed == @confirmed.get(id) }
   expect ride.agreement.cab() == @confirmed.values().first()
-  expect ride.confirmed_at == @confirmed_at.values().min()
+  for id, at in ride.learned_at { expect at == @confirmed_at.get(id) }
+  expect ride.confirmed_at() == @confirmed_at.values().min()
+  expect ride.wait() == @confirmed_at.values().min().map(at => at - @offered_at[0])
   expect ride.questions == @questions
 }
 
@@ -63,6 +66,7 @@ fn Audit.see_action(edit self, action: Action, now: Duration) {
   match action {
     :propose(node, ride, cab) if ride == @ride => {
       @offered.add(cab)
+      @offered_at.push(now)
       @want(node, cab, now)
     }
     :ask(node, ride) if ride == @ride => {

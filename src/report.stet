@@ -13,7 +13,7 @@ pub fn summary(ended: Simulation) -> Text {
 
 fn ride_row(name: Str, ride: RideState, names: [Text]) -> List<Text> {
   cab = ride.agreement.cab() else return [name, "-", "still waiting"]
-  confirmed_at = ride.confirmed_at else panic("the first confirmation is always timed")
+  confirmed_at = ride.confirmed_at() else panic("the first confirmation is always timed")
   informed = ride.agreement.nodes.filter(node => node.saved.confirmed == cab)
   [name, cab, timestamp(confirmed_at), informed.map(node => names[node.id]).join(" ")]
 }

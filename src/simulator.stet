@@ -30,7 +30,8 @@ pub data Question { node: NodeId, asked_at: Duration, answer: Answer = :pending 
 
 pub type RideState {
   pub readonly agreement: Agreement,
-  pub readonly confirmed_at: Duration? = none,
+  pub readonly proposed_at: Duration? = none,  // This is the time of the earliest `propose`.
+  pub readonly learned_at: List<Duration?>,    // When each node confirmed the cab.
   pub readonly questions: List<Question> = [],
   // For each node, the place in `questions` before which none of its own is pending.
   pending_from: List<Size>,
@@ -53,8 +54,10 @@ pub type RideState {
       if first.answer is :given(cab, _) and second.answer is :given(other, _) { cab == other }
     }
   }
-  // A ride has a time of confirmation as soon as it has a cab.
-  claim (@confirmed_at is none) == @agreement.nodes.all(node => node.saved.confirmed is none)
+  // A node has a time of confirmation as soon as it has a cab.
+  claim @learned_at.size == @agreement.nodes.size and every id, node in @agreement.nodes {
+    (@learned_at[id] is none) == (node.saved.confirmed is none)
+  }
   claim every method {
     keeps_cabs_and_promises(old @agreement, @agreement)
       and keeps_answers(old @questions, @questions)
@@ -69,7 +72,24 @@ spec fn Answer.fits(self, confirmed: Cab?) -> Bool {
 }
 
 fn RideState.new(node_count: Size) -> RideState {
-  RideState { agreement: Agreement(node_count), pending_from: List.filled(node_count, 0) }
+  RideState {
+    agreement: Agreement(node_count),
+    learned_at: List.filled(node_count, none),
+    pending_from: List.filled(node_count, 0),
+  }
+}
+
+// When the first node confirmed the cab.
+pub fn RideState.confirmed_at(self) -> Duration? {
+  claim (result is none) == @agreement.nodes.all(node => node.saved.confirmed is none)
+
+  @learned_at.filter_map(at => at).min()
+}
+
+// From the earliest `propose` to the first confirmation. This is none if the ride has no cab.
+pub fn RideState.wait(self) -> Duration? {
+  confirmed_at = try @confirmed_at()
+  confirmed_at - (@proposed_at else panic("only a cab that was proposed is confirmed"))
 }
 
 fn RideState.ask(edit self, node: NodeId, now: Duration) {
@@ -84,10 +104,11 @@ fn RideState.crash(edit self, node: NodeId, now: Duration) {
 
 // Gives a node an input, and answers its questions if it learns the cab.
 fn RideState.step(edit self, node: NodeId, input: Input, now: Duration) -> PacketId? {
+  if input is :propose(_) { @proposed_at = @proposed_at else now }
   knew_cab = @agreement.nodes[node].saved.confirmed is not none
   sent = @agreement.step(node, input)
   if not knew_cab and @agreement.nodes[node].saved.confirmed is some(cab) {
-    @confirmed_at = @confirmed_at else now
+    @learned_at[node] = now
     answer_pending(edit @questions, edit @pending_from[node], node, :given(cab, now))
   }
 

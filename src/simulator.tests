@@ -13,7 +13,7 @@ fn Simulation.answers(self) -> List<Cab> {
 test "a lone proposer takes two round trips, and leaves nothing behind" {
   ended = run_three("at 1s propose a zoo red")
   expect ended.answers() == ["red", "red", "red"]
-  expect ended.rides["zoo"].confirmed_at == 1040ms
+  expect ended.rides["zoo"].confirmed_at() == 1040ms
   expect ended.rides["zoo"].agreement.packets.is_empty()
 
   // The last timers are set when b and c hear of the ride, and run for at most 200ms.
@@ -53,7 +53,7 @@ test "an accepted cab survives a crash of every node" {
     at 1s propose c zoo blue
     """)
   expect ended.answers() == ["-", "red", "red"]
-  expect ended.rides["zoo"].confirmed_at == 1040ms
+  expect ended.rides["zoo"].confirmed_at() == 1040ms
 }
 
 test "a restarted proposer has forgotten its ballot, but not its ride" {
@@ -202,4 +202,23 @@ test "the others hear of a ride from a second proposal, if the first was lost" {
     at 2ms crash a
     """)
   expect ended.answers() == ["-", "blue", "blue"]
+}
+
+test "a wait runs from the earliest proposal, even one that was lost, and not from a question" {
+  ride = run_three("""
+    at 3s propose b zoo blue
+    at 0s ask c zoo
+    at 1s loss 100%
+    at 1s propose a zoo red
+    at 2s crash a
+    at 2s loss 0%
+    """).rides["zoo"]
+  expect ride.learned_at == [none, 3040ms, 3050ms]
+  expect ride.wait() == 2040ms
+}
+
+test "a node's time of confirmation outlasts its crash, and being told the cab again" {
+  events = "at 0s repeat 100%\nat 0s propose a zoo red\nat 1s crash b\nat 2s restart b"
+  ride = run_three("{events}\nat 3s propose b zoo blue\nat 4s crash c").rides["zoo"]
+  expect ride.learned_at == [40ms, 50ms, 50ms]
 }
