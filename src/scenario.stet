@@ -1,4 +1,5 @@
-// Reads a scenario: the nodes, and the rides and faults that they meet. README.md has the format.
+// Reads a scenario: the nodes, the rides and faults that they meet, and what's expected to come of
+// it. README.md has the format.
 import time
 import ./network { Chance, Change, Delay, default_delay }
 import ./protocol { Cab, NodeId }
@@ -17,11 +18,23 @@ pub type Action =
 // `text` is the action as the engineer wrote it.
 pub data Event { at: Duration, action: Action, line_number: Int, text: Text }
 
+// What's expected of a ride.
+pub type Condition =
+  | gets(List<Cab>)
+  | within(Duration)
+  | known_to(node: NodeId, deadline: Duration)
+  | waiting_at(Duration)
+  | waiting
+
+// `text` is the whole line as the engineer wrote it, without any comment.
+pub data Expectation { ride: Ride, condition: Condition, line_number: Int, text: Text }
+
 pub type Scenario {
   pub readonly nodes: List<Text>,
   pub readonly events: List<Event>,  // These are in order of time.
   pub readonly first_wait: Duration,
   pub readonly end: Duration,
+  pub readonly expectations: List<Expectation>,  // These are in the order written.
 }
 
 pub data Invalid { line_number: Int, reason: Text }
@@ -34,6 +47,7 @@ type Draft {
   events: List<Event> = [],
   first_wait: Duration? = none,
   end: Duration? = none,
+  expectations: List<Expectation> = [],
 }
 
 const nodes_come_first = "a scenario begins with its nodes, as in: nodes a b c"
@@ -51,8 +65,16 @@ pub fn parse(source: Str) -> Scenario uses nothing {
   draft.events.sort_by(event => event.at)
   first_wait = draft.first_wait else default_first_wait
   end = draft.end else default_end(draft.events, first_wait, draft.nodes.size)
-  scenario = Scenario { nodes: draft.nodes.keys(), events: draft.events, first_wait, end }
+  scenario = Scenario {
+    nodes: draft.nodes.keys(),
+    events: draft.events,
+    first_wait,
+    end,
+    expectations: draft.expectations,
+  }
+
   scenario.check_timeline()
+  scenario.check_expectations()
   scenario
 }
 
@@ -109,6 +131,33 @@ fn Scenario.check_timeline(self) {
 
 fn Event.invalid(self, reason: Str) -> Invalid { Invalid { line_number: @line_number, reason } }
 
+// Refuses an expectation that's likely to be a slip, since it could hold or fail for that alone.
+fn Scenario.check_expectations(self) {
+  var proposed = Map.of(@expectations, expectation => (expectation.ride, Set<Cab>()))
+  for event in @events {
+    :propose(_, ride, cab) = event.action else continue
+    if edit proposed.get(ride) is some(cabs) { cabs.add(cab) }
+  }
+
+  for expectation in @expectations {
+    if expectation.problem(proposed[expectation.ride], @end) is some(reason) {
+      fail Invalid { line_number: expectation.line_number, reason }
+    }
+  }
+}
+
+fn Expectation.problem(self, proposed: Set<Cab>, end: Duration) -> Text? {
+  if proposed.is_empty() { return "no cab is proposed for {@ride}" }
+  match @condition {
+    :gets(cabs) => {
+      stranger = try cabs.first_where(cab => not proposed.has(cab))
+      "{stranger} isn't proposed for {@ride}"
+    }
+    :known_to(_, at) | :waiting_at(at) if at >= end => "the run ends at {end}"
+    :known_to(_, _) | :waiting_at(_) | :within(_) | :waiting => none
+  }
+}
+
 fn Draft.read_line(edit self, words: [Str], line_number: Int) {
   if words.any(word => word.char_list().any(char => char.is_unsafe_to_print())) {
     fail Mistake { reason: "the line has a control character" }
@@ -124,6 +173,11 @@ fn Draft.read_line(edit self, words: [Str], line_number: Int) {
     ["at", at, _, ..] => {
       text = words[2..].join(" ")
       @events.push(Event { at: read_time(at), action: @read_action(words[2..]), line_number, text })
+    }
+    ["expect", ..] => {
+      condition = @read_condition(words)
+      text = words.join(" ")
+      @expectations.push(Expectation { ride: words[1], condition, line_number, text })
     }
     else => fail Mistake { reason: "expected one of: at TIME EVENT, retry TIME, end TIME" }
   }
@@ -162,6 +216,20 @@ table usage(verb: Str) -> Str {
   "repeat"  => "repeat PERCENT"
   "delay"   => "delay TIME, or delay SHORTEST LONGEST"
   else      => "propose, ask, crash, restart, split, heal, loss, repeat or delay"
+}
+
+const expectation_usage = "expected expect RIDE, and then one of: gets CAB..., within TIME, "
+  + "known to NODE by TIME, waiting at TIME, waiting"
+
+fn Draft.read_condition(self, words: [Str]) -> Condition {
+  match words {
+    ["expect", _, "gets", _, ..] => :gets(words[3..].map(cab => "{cab}"))
+    ["expect", _, "within", wait] => :within(read_time(wait))
+    ["expect", _, "known", "to", node, "by", at] => :known_to(@read_node(node), read_time(at))
+    ["expect", _, "waiting", "at", at] => :waiting_at(read_time(at))
+    ["expect", _, "waiting"] => :waiting
+    else => fail Mistake { reason: expectation_usage }
+  }
 }
 
 fn Draft.read_node(self, name: Str) -> NodeId {

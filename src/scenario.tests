@@ -117,3 +117,85 @@ test "every name is read just as it's written, with or without a comment after i
   expect scenario.events.map(event => event.action)
     == [:propose(1, name, name), :ask(1, name), :network(:split([0, 1])), :crash(1), :restart(1)]
 }
+
+test "reads every kind of expectation, in the order written and wherever it comes" {
+  scenario = parse("""
+    nodes a b c
+    expect zoo gets blue red
+    at 1s propose a zoo red
+    expect\tzoo   within  0.25s  # A comment
+    expect zoo known to c by 2s
+    at 0s propose b zoo blue
+    expect zoo waiting at 1ms
+    expect zoo waiting
+    """)
+  expect scenario.expectations.map(each => (each.line_number, each.ride, each.condition)) == [
+    (2, "zoo", :gets(["blue", "red"])),
+    (4, "zoo", :within(250ms)),
+    (5, "zoo", :known_to(2, 2s)),
+    (7, "zoo", :waiting_at(1ms)),
+    (8, "zoo", :waiting),
+  ]
+  expect scenario.expectations[1].text == "expect zoo within 0.25s"
+}
+
+test "a name in an expectation may be one of the format's own words" {
+  name = each("expect", "gets", "within", "known", "to", "by", "waiting", "at")
+  scenario = parse("""
+    nodes {name}
+    at 0s propose {name} {name} {name}
+    expect {name} gets {name}
+    expect {name} known to {name} by 1s
+    expect {name} waiting
+    """)
+  expect scenario.expectations.map(expectation => expectation.condition)
+    == [:gets([name]), :known_to(0, 1s), :waiting]
+}
+
+// The default end is an hour after the last event, at 3601s.
+fn expectation_problem(lines: Str) -> Text {
+  problem("nodes a b c\n{lines}\nat 0s propose a zoo red\nat 1s propose b pier blue")
+}
+
+test expectation_problem {
+  "expect zoo gets red red"                    => "no problem"
+  "expect zoo gets red blue"                   => "2: blue isn't proposed for zoo"
+  "expect zoo gets Red"                        => "2: Red isn't proposed for zoo"
+  "expect park waiting"                        => "2: no cab is proposed for park"
+  "expect zoo waiting\nexpect Zoo gets red"    => "3: no cab is proposed for Zoo"
+  "expect zoo known to d by 1s"                => "2: there's no node called d"
+  "expect zoo within -1s"                      => "2: expected a time such as 250ms or 2s, but found -1s"
+  "expect zoo within 2h"                       => "no problem"
+  "expect zoo waiting at 3600.999999s"         => "no problem"
+  "expect zoo waiting at 3601s"                => "2: the run ends at 3601s"
+  "expect zoo known to a by 2h"                => "2: the run ends at 3601s"
+  "expect zoo waiting at 2h\nend 3h"           => "no problem"
+  "expect zoo waiting at 5s\nend 5s"           => "2: the run ends at 5s"
+  "end 5s\nexpect zoo known to a by 5s"        => "3: the run ends at 5s"
+  "end 5s\nexpect zoo known to a by 4999999us" => "no problem"
+}
+
+test "an expectation of any other form is refused" {
+  rest = each(
+    "",
+    "zoo",
+    "zoo gets",
+    "zoo gets # red",
+    "zoo got red",
+    "gets red",
+    "zoo within",
+    "zoo within 1s 2s",
+    "zoo known to a",
+    "zoo known to a at 1s",
+    "zoo known by a by 1s",
+    "zoo known to a b by 1s",
+    "zoo known to a by 1s 2s",
+    "zoo waiting at",
+    "zoo waiting 1s",
+    "zoo waiting by 1s",
+    "zoo waiting at 1s 2s",
+  )
+  expect expectation_problem("expect {rest}") == "2: {expectation_usage}"
+}
+
+expect problem("expect zoo waiting\nnodes a\nat 0s propose a zoo red") == "1: {nodes_come_first}"
