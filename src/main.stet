@@ -7,6 +7,7 @@ import ./report
 import ./scenario
 import ./simulator { Simulation }
 import ./tracing
+import ./verdict { Verdict, judge }
 
 // Plays a scenario of rides and faults on simulated dispatch nodes, and prints each ride's cab.
 data Options {
@@ -17,9 +18,14 @@ data Options {
 
 Options is cli.Cli { file as "FILE" }
 
-const some_ride_is_waiting: u8 = 1
 const bad_input: u8 = 2
 const output_was_lost: u8 = 3
+
+table exit_code_for(outcome: Verdict) -> u8 {
+  :passed       => 0
+  :left_waiting => 1
+  :failed       => 4
+}
 
 fn main() -> u8 {
   options = cli.read<Options>("rides") catch e { return cli.report(e) }
@@ -33,7 +39,7 @@ fn main() -> u8 {
     return complain(output_was_lost, "the output is incomplete: {e}")
   }
 
-  if run.rides.any((_, ride) => ride.agreement.cab() is none) { some_ride_is_waiting } else { 0 }
+  exit_code_for(judge(run))
 }
 
 fn play(edit run: Simulation, is_traced: Bool) {

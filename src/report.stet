@@ -1,14 +1,28 @@
 // Describes a run for the engineer.
 import unicode
+import ./scenario { Expectation }
 import ./simulator { Answer, RideState, Simulation }
+import ./verdict { holds }
 
-// A table of the cab that each ride got, and then the answer to each `ask`.
+// A table of the cab that each ride got, the answer to each `ask`, and how each expectation fared.
 pub fn summary(ended: Simulation) -> Text {
   var rows: List<List<Text>> = [["ride", "cab", "confirmed at", "known to"]]
   for name, ride in ended.rides { rows.push(ride_row(name, ride, ended.scenario.nodes)) }
-  cabs = unicode.format_table(rows, [])
-  answers = answer_lines(ended)
-  if answers.is_empty() { cabs } else { "{cabs}\n{answers}" }
+  outcomes = ended.scenario.expectations.map(expectation => {
+    expectation_line(expectation, if holds(expectation, ended) { "held" } else { "failed" })
+  })
+
+  paragraphs([unicode.format_table(rows, []), answer_lines(ended), outcomes.join("")])
+}
+
+// Puts a blank line between the parts, and leaves out any that's empty.
+fn paragraphs(take parts: List<Text>) -> Text {
+  parts.retain(part => not part.is_empty())
+  parts.join("\n")
+}
+
+fn expectation_line(expectation: Expectation, outcome: Str) -> Text {
+  "line {expectation.line_number}: {expectation.text}: {outcome}\n"
 }
 
 fn ride_row(name: Str, ride: RideState, names: [Text]) -> List<Text> {
