@@ -1,4 +1,4 @@
-import ./samples { run }
+import ./simulator { run }
 import ./scenario { parse }
 
 test "a question is answered once its node knows, unless the node crashes first" {

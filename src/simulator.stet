@@ -188,6 +188,13 @@ pub fn Simulation.new(scenario: Scenario, seed: Int) -> Simulation uses nothing 
   simulation
 }
 
+// Plays the scenario to its end.
+pub fn run(scenario: Scenario, seed: Int) -> Simulation uses nothing {
+  var simulation = Simulation(scenario, seed)
+  while simulation.advance() {}
+  simulation
+}
+
 // Does the next thing that's due. Returns false if the run is over.
 pub fn Simulation.advance(edit self) -> Bool uses nothing {
   @notes.clear()

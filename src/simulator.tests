@@ -1,5 +1,4 @@
 import ./protocol { Cab }
-import ./samples { run }
 import ./scenario { parse }
 
 // Every message takes 10ms, so that a fault can be aimed at one step of a ballot.

@@ -5,7 +5,6 @@ import ./network { Delay }
 import ./protocol { NodeId }
 import ./referee { Referee }
 import ./report { summary }
-import ./samples
 import ./scenario { Ride, parse }
 import ./simulator { Simulation }
 
@@ -209,6 +208,6 @@ test "running on past the default end changes nothing that the engineer reads" {
     text = sparse_storm(edit rng)
     scenario = parse(text)
     longer = parse("{text}end {scenario.end * 2 + 300h}")
-    expect summary(samples.run(scenario, seed)) == summary(samples.run(longer, seed))
+    expect summary(simulator.run(scenario, seed)) == summary(simulator.run(longer, seed))
   }
 }

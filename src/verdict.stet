@@ -14,6 +14,14 @@ pub fn judge(ended: Simulation) -> Verdict {
   if is_answered { :passed } else { :left_waiting }
 }
 
+// The verdict on several runs is the worst of theirs.
+pub table worse(first: Verdict, second: Verdict) -> Verdict {
+  :failed | _       => :failed
+  _       | :failed => :failed
+  :passed | :passed => :passed
+  _       | _       => :left_waiting
+}
+
 pub fn holds(expectation: Expectation, ended: Simulation) -> Bool {
   meets(ended.rides[expectation.ride], expectation.condition)
 }

@@ -1,4 +1,4 @@
-import ./samples { run }
+import ./simulator { run }
 import ./scenario { parse }
 
 // For the zoo, a confirms red at 1.04s and b at 1.05s, and c never does. The pier gets no cab.
