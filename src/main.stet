@@ -4,8 +4,9 @@ import error
 import io
 import system
 import ./report
-import ./scenario
+import ./scenario { Scenario }
 import ./simulator { Simulation }
+import ./tally { Seeds, play_seeds }
 import ./tracing
 import ./verdict { Verdict, judge }
 
@@ -14,7 +15,12 @@ data Options {
   file: cli.File?,  // the scenario, which is otherwise read from standard input
   seed: Int = 1,    // picks the delays, losses and retry times
   trace: Bool,      // print every event and message too
+  runs: Int?,       // play N seeds, from --seed upward, and sum up their runs
 }
+  where runs is not some(count) or count >= 1, "--runs can't be below 1",
+    runs is not some(count) or i128(seed) + count - 1 <= Int.max_value(),
+    "--runs would go past the largest seed",
+    runs is none or not trace, "--runs can't be used with --trace"
 
 Options is cli.Cli { file as "FILE" }
 
@@ -34,15 +40,23 @@ fn main() -> u8 {
     return complain(bad_input, "line {e.line_number}: {e.reason}")
   }
 
-  var run = Simulation(script, options.seed)
-  play(edit run, options.trace) catch e {
+  outcome = play(script, options) catch e {
     return complain(output_was_lost, "the output is incomplete: {e}")
   }
 
-  exit_code_for(judge(run))
+  exit_code_for(outcome)
 }
 
-fn play(edit run: Simulation, is_traced: Bool) {
+fn play(script: Scenario, options: Options) -> Verdict {
+  runs = options.runs else return play_one(script, options.seed, options.trace)
+  seeds = Seeds { first: options.seed, last: options.seed + (runs - 1) }
+  totals = play_seeds(script, seeds)
+  io.write_stdout(report.overview(seeds, totals, script.expectations))
+  totals.verdict
+}
+
+fn play_one(script: Scenario, seed: Int, is_traced: Bool) -> Verdict {
+  var run = Simulation(script, seed)
   io.with_stdout(add => {
     while run.advance() {
       if is_traced { add(tracing.latest_lines(run)) }
@@ -51,6 +65,8 @@ fn play(edit run: Simulation, is_traced: Bool) {
     if is_traced { add("\n") }
     add(report.summary(run))
   })
+
+  judge(run)
 }
 
 fn read_source(file: cli.File?) -> Text {

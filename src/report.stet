@@ -1,7 +1,8 @@
-// Describes a run for the engineer.
+// Describes a run, or the runs of many seeds, for the engineer.
 import unicode
 import ./scenario { Expectation }
 import ./simulator { Answer, RideState, Simulation }
+import ./tally { Count, RideTally, Seeds, Spread, Tally }
 import ./verdict { holds }
 
 // A table of the cab that each ride got, the answer to each `ask`, and how each expectation fared.
@@ -13,6 +14,44 @@ pub fn summary(ended: Simulation) -> Text {
   })
 
   paragraphs([unicode.format_table(rows, []), answer_lines(ended), outcomes.join("")])
+}
+
+// The seeds, a table of each ride's cabs, one of its waits, and how each expectation fared.
+pub fn overview(seeds: Seeds, totals: Tally, expectations: [Expectation]) -> Text {
+  var cabs: List<List<Text>> = [["ride", "cab", "runs", "first seed"]]
+  var waits: List<List<Text>> = [["ride", "shortest wait", "median", "longest", "longest seed"]]
+  for name, ride in totals.rides {
+    for (cab, count) in ride.ranked_cabs() { cabs.push(cab_row(name, cab, count)) }
+    if ride.left_waiting is some(count) { cabs.push(cab_row(name, "still waiting", count)) }
+    waits.push(wait_row(name, ride))
+  }
+
+  var outcomes = ""
+  for index, expectation in expectations {
+    outcomes.add(expectation_line(expectation, outcome_text(totals.failures[index], totals.runs)))
+  }
+
+  paragraphs([
+    "seeds {seeds.first} to {seeds.last}\n",
+    unicode.format_table(cabs, []),
+    unicode.format_table(waits, []),
+    outcomes,
+  ])
+}
+
+fn cab_row(name: Str, cab: Str, count: Count) -> List<Text> {
+  [name, cab, "{count.runs}", "{count.first_seed}"]
+}
+
+fn wait_row(name: Str, ride: RideTally) -> List<Text> {
+  Spread { shortest, median, longest, longest_seed } =
+    ride.spread() else return [name, "-", "-", "-", "-"]
+  [name, timestamp(shortest), timestamp(median), timestamp(longest), "{longest_seed}"]
+}
+
+fn outcome_text(failures: Count?, runs: Int) -> Text {
+  failed = failures else return "held"
+  "failed in {failed.runs} of {runs}, first with seed {failed.first_seed}"
 }
 
 // Puts a blank line between the parts, and leaves out any that's empty.
