@@ -1,5 +1,7 @@
 // These tests run the real main on a simulated machine.
+import random
 import server/scenarios { CommandResult, run_command, write_file }
+import ./onlooker { due_exit_code, due_outcomes, due_tables, random_wish, rough_scenario, watch }
 
 const split = """
   nodes a b c
@@ -424,5 +426,46 @@ test "exits with 2 for a --runs that it can't use" with scenarios {
   with_tool(() => {
     result = run_command(options, input: "nodes a b c\nat 0s propose a zoo red")
     expect result.exit_code == 2 and result.stdout == "" and result.stderr.contains(reason)
+  })
+}
+
+// Plays a random scenario with random expectations, under `--runs` and then one seed at a time.
+fn check_against_onlooker(case: Int) {
+  var rng = random.new(case)
+  bare = rough_scenario(edit rng)
+  (first, count) = (rng.between(-9, 99), rng.between(1, 8))
+  runs = List.filled_by(count, index => watch(bare, first + index))
+  wishes = List.filled_by(rng.below(4), _ => random_wish(runs, edit rng))
+  input = bare + wishes.map(wish => wish.text).join("\n")
+  first_line = bare.count("\n") + 1
+
+  totals = due_outcomes(wishes, first_line, failing => {
+    lowest = failing.keys().min() else return "held"
+    "failed in {failing.size} of {count}, first with seed {lowest}"
+  })
+
+  expect run_command("--seed {first} --runs {count}", input: input) == CommandResult {
+    exit_code: due_exit_code(runs, wishes),
+    stdout: "seeds {first} to {first + count - 1}\n\n{due_tables(runs)}{totals}",
+  }
+
+  // Not even the trace of a run shows that it had expectations.
+  for seed in first..first + count {
+    options = if rng.chance(0.5) { "--seed {seed}" } else { "--seed {seed} --trace" }
+    outcomes = due_outcomes(wishes, first_line, failing => {
+      if failing.has(seed) { "failed" } else { "held" }
+    })
+
+    expect run_command(options, input: input) == CommandResult {
+      exit_code: due_exit_code([runs[seed - first]], wishes),
+      stdout: run_command(options, input: bare).stdout + outcomes,
+    }
+  }
+}
+
+test "expectations only watch, and --runs counts what each seed gives alone" with scenarios {
+  set_time_limit(120s)
+  with_tool(() => {
+    for case in 0..300 { check_against_onlooker(case) }
   })
 }
