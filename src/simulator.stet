@@ -62,6 +62,11 @@ pub type RideState {
     keeps_cabs_and_promises(old @agreement, @agreement)
       and keeps_answers(old @questions, @questions)
   }
+  // A node's time of confirmation never changes, even if it crashes.
+  claim every method {
+    @learned_at.size == old @learned_at.size
+      and every id, at in old @learned_at { at is none or @learned_at[id] == at }
+  }
 
 spec fn Answer.fits(self, confirmed: Cab?) -> Bool {
   match self {
@@ -82,6 +87,10 @@ fn RideState.new(node_count: Size) -> RideState {
 // When the first node confirmed the cab.
 pub fn RideState.confirmed_at(self) -> Duration? {
   claim (result is none) == @agreement.nodes.all(node => node.saved.confirmed is none)
+  claim result is none or @learned_at.has(result)
+  claim every time in @learned_at {
+    if time is some(at) { result is some(first) and first <= at }
+  }
 
   @learned_at.filter_map(at => at).min()
 }

@@ -1,10 +1,20 @@
 // Judges a run that has ended. Nothing here can change a run.
-import ./scenario { Condition, Expectation }
-import ./simulator { RideState, Simulation }
+import ./scenario { Expectation }
+import ./simulator { Simulation }
 
 pub type Verdict = passed | left_waiting | failed
 
 pub fn judge(ended: Simulation) -> Verdict {
+  claim (result is :failed)
+    == any expectation in ended.scenario.expectations { not is_met(expectation, ended) }
+  claim result is :failed
+    or (result is :left_waiting) == any name, ride in ended.rides {
+      ride.agreement.cab() is none
+        and not ended.scenario.expectations.any(
+          each => each.ride == name and each.condition is :waiting
+        )
+    }
+
   expectations = ended.scenario.expectations
   if not expectations.all(expectation => holds(expectation, ended)) { return :failed }
 
@@ -23,15 +33,30 @@ pub table worse(first: Verdict, second: Verdict) -> Verdict {
 }
 
 pub fn holds(expectation: Expectation, ended: Simulation) -> Bool {
-  meets(ended.rides[expectation.ride], expectation.condition)
-}
+  claim result == is_met(expectation, ended)
 
-fn meets(ride: RideState, condition: Condition) -> Bool {
-  match condition {
+  ride = ended.rides[expectation.ride]
+  match expectation.condition {
     :gets(cabs) => ride.agreement.cab() is some(cab) and cabs.has(cab)
     :within(limit) => ride.wait() is some(wait) and wait <= limit
     :known_to(node, deadline) => ride.learned_at[node] is some(at) and at <= deadline
     :waiting_at(time) => ride.confirmed_at() is not some(at) or at > time
     :waiting => ride.agreement.cab() is none
+  }
+}
+
+// What an expectation means, in terms of what the nodes confirmed and when.
+pub spec fn is_met(expectation: Expectation, ended: Simulation) -> Bool {
+  ride = ended.rides.get(expectation.ride) else return false
+  match expectation.condition {
+    :gets(cabs) => any node in ride.agreement.nodes {
+      node.saved.confirmed is some(cab) and cabs.has(cab)
+    }
+    :within(limit) => any learned in ride.learned_at {
+      learned is some(at) and ride.proposed_at is some(start) and at - start <= limit
+    }
+    :known_to(node, deadline) => ride.learned_at.get(node) is some(some(at)) and at <= deadline
+    :waiting_at(time) => not any learned in ride.learned_at { learned is some(at) and at <= time }
+    :waiting => every node in ride.agreement.nodes { node.saved.confirmed is none }
   }
 }
