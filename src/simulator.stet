@@ -199,6 +199,8 @@ pub fn Simulation.new(scenario: Scenario, seed: Int) -> Simulation uses nothing 
 
 // Plays the scenario to its end.
 pub fn run(scenario: Scenario, seed: Int) -> Simulation uses nothing {
+  claim identical(result.scenario, scenario)
+
   var simulation = Simulation(scenario, seed)
   while simulation.advance() {}
   simulation

@@ -2,7 +2,7 @@
 import ./protocol { Cab }
 import ./scenario { Ride, Scenario }
 import ./simulator { RideState, Simulation, run }
-import ./verdict { Verdict, holds, judge, worse }
+import ./verdict { Verdict, holds, is_met, judge, worse }
 
 pub data Seeds { first: Int, last: Int } where first <= last
 
@@ -25,12 +25,69 @@ pub type Tally {
 
 // Each run starts afresh, and is dropped once it's counted.
 pub fn play_seeds(scenario: Scenario, seeds: Seeds) -> Tally uses nothing {
+  claim result.runs == seeds.last - seeds.first + 1
+  claim result.failures.size == scenario.expectations.size
+
+  // An expectation has no failures exactly when it held with every seed.
+  claim every index, expectation in scenario.expectations {
+    (result.failures[index] is none)
+      == every seed in seeds.first..=seeds.last { is_met(expectation, run(scenario, seed)) }
+  }
+
+  // Otherwise, it names the lowest seed that fails.
+  claim every index, expectation in scenario.expectations {
+    if result.failures[index] is some(count) {
+      seeds.first <= count.first_seed <= seeds.last
+        and not is_met(expectation, run(scenario, count.first_seed))
+        and every seed in seeds.first..count.first_seed { is_met(expectation, run(scenario, seed)) }
+    }
+  }
+
+  claim (result.verdict is :failed) == result.failures.any(count => count is not none)
+
   var tally = Tally { failures: List.filled(scenario.expectations.size, none) }
-  for seed in seeds.first..=seeds.last { tally.add(run(scenario, seed), seed) }
+  for seed in seeds.first..=seeds.last {
+    invariant tally.runs == seed - seeds.first
+    invariant tally.failures.size == scenario.expectations.size
+    invariant every index, expectation in scenario.expectations {
+      if tally.failures[index] is some(count) {
+        seeds.first <= count.first_seed < seed
+          and not is_met(expectation, run(scenario, count.first_seed))
+          and every other in seeds.first..count.first_seed {
+            is_met(expectation, run(scenario, other))
+          }
+      } else {
+        every other in seeds.first..seed { is_met(expectation, run(scenario, other)) }
+      }
+    }
+
+    invariant (tally.verdict is :failed) == tally.failures.any(count => count is not none)
+
+    tally.add(run(scenario, seed), seed)
+  }
+
   tally
 }
 
 fn Tally.add(edit self, ended: Simulation, seed: Int) {
+  proved require @failures.size == ended.scenario.expectations.size
+  claim @runs == old @runs + 1 and @failures.size == old @failures.size
+  claim every index, expectation in ended.scenario.expectations {
+    if is_met(expectation, ended) {
+      @failures[index] == old @failures[index]
+    } else if old @failures[index] is some(was) {
+      @failures[index] is some(count)
+        and count.runs == was.runs + 1
+        and count.first_seed == was.first_seed
+    } else {
+      @failures[index] == Count { runs: 1, first_seed: seed }
+    }
+  }
+
+  claim (@verdict is :failed)
+    == (old @verdict is :failed
+      or any expectation in ended.scenario.expectations { not is_met(expectation, ended) })
+
   @runs += 1
   for name, ride in ended.rides { @rides.get_or_insert(name, RideTally {}).add(ride, seed) }
   for index, expectation in ended.scenario.expectations {
