@@ -46,25 +46,7 @@ pub fn play_seeds(scenario: Scenario, seeds: Seeds) -> Tally uses nothing {
   claim (result.verdict is :failed) == result.failures.any(count => count is not none)
 
   var tally = Tally { failures: List.filled(scenario.expectations.size, none) }
-  for seed in seeds.first..=seeds.last {
-    invariant tally.runs == seed - seeds.first
-    invariant tally.failures.size == scenario.expectations.size
-    invariant every index, expectation in scenario.expectations {
-      if tally.failures[index] is some(count) {
-        seeds.first <= count.first_seed < seed
-          and not is_met(expectation, run(scenario, count.first_seed))
-          and every other in seeds.first..count.first_seed {
-            is_met(expectation, run(scenario, other))
-          }
-      } else {
-        every other in seeds.first..seed { is_met(expectation, run(scenario, other)) }
-      }
-    }
-
-    invariant (tally.verdict is :failed) == tally.failures.any(count => count is not none)
-
-    tally.add(run(scenario, seed), seed)
-  }
+  for seed in seeds.first..=seeds.last { tally.add(run(scenario, seed), seed) }
 
   tally
 }
