@@ -47,7 +47,6 @@ pub fn play_seeds(scenario: Scenario, seeds: Seeds) -> Tally uses nothing {
 
   var tally = Tally { failures: List.filled(scenario.expectations.size, none) }
   for seed in seeds.first..=seeds.last { tally.add(run(scenario, seed), seed) }
-
   tally
 }
 
@@ -105,8 +104,7 @@ pub fn RideTally.ranked_cabs(self) -> List<(Cab, Count)> {
 
 pub data Spread { shortest: Duration, median: Duration, longest: Duration, longest_seed: Int }
 
-// The waits of the runs in which the ride got a cab. An even count's median is the lower middle
-// one.
+// This covers the runs that gave the ride a cab. An even count's median is the lower middle wait.
 pub fn RideTally.spread(self) -> Spread? {
   (longest, longest_seed) = try @longest
   waits = @waits.sorted()

@@ -7,13 +7,13 @@ pub type Verdict = passed | left_waiting | failed
 pub fn judge(ended: Simulation) -> Verdict {
   claim (result is :failed)
     == any expectation in ended.scenario.expectations { not is_met(expectation, ended) }
-  claim result is :failed
-    or (result is :left_waiting) == any name, ride in ended.rides {
-      ride.agreement.cab() is none
-        and not ended.scenario.expectations.any(
-          each => each.ride == name and each.condition is :waiting
-        )
+  claim if result is not :failed {
+    (result is :left_waiting) == any name, ride in ended.rides {
+      ride.agreement.cab() is none and not any expectation in ended.scenario.expectations {
+        expectation.ride == name and expectation.condition is :waiting
+      }
     }
+  }
 
   expectations = ended.scenario.expectations
   if not expectations.all(expectation => holds(expectation, ended)) { return :failed }
