@@ -14,7 +14,7 @@ pub type PacketId = Int
 pub data Packet { from: NodeId, to: Audience, message: Message }
 
 // All that can happen to a node.
-pub type Input = propose(Cab) | ask | retry | restart | receive(PacketId)
+pub type Input = propose(Cab) | withdraw(Cab) | ask | retry | restart | receive(PacketId)
 
 pub type Agreement {
   pub readonly nodes: List<Node>,
@@ -88,11 +88,13 @@ pub fn Agreement.step(edit self, id: NodeId, input: Input) -> PacketId? {
       and identical(@nodes[id], Node(id, @nodes.size, old @nodes[id].saved))
   }
 
-  // Only a proposal changes the cab that a node wants.
+  // Only a proposal, or that cab's withdrawal, changes the cab that a node wants.
   claim if input is :propose(cab) and old @nodes[id].saved.confirmed is none {
     @nodes[id].saved.wanted == cab
   } else {
-    old @nodes[id].saved.wanted is not some(cab) or @nodes[id].saved.wanted == cab
+    old @nodes[id].saved.wanted is not some(cab)
+      or @nodes[id].saved.wanted == cab
+      or input == :withdraw(cab)
   }
 
   // However often it's told to propose, a node starts at most one ballot between two retries.
@@ -142,6 +144,10 @@ fn react(
 
   match input {
     :propose(cab) => node.propose(cab)
+    :withdraw(cab) => {
+      node.withdraw(cab)
+      none
+    }
     :ask => node.ask()
     :retry => node.retry()
     :restart => {

@@ -40,6 +40,14 @@ test "a cab that only a minority accepted can lose" {
   expect ride.packets[late_answer].message is :refused(_)
 }
 
+test "a cab that one node confirmed still wins, though all the others have withdrawn it" {
+  var ride = Agreement(3)
+  _ = ride.exchange(ride.exchange(ride.start(0, "red"), [0, 1]), [0, 1])
+  for id in 1..3 { _ = ride.step(id, :withdraw("red")) }
+  _ = ride.exchange(ride.exchange(ride.start(2, "blue"), [1, 2]), [1, 2])
+  expect ride.nodes.map(node => node.saved.confirmed else "-") == ["red", "-", "red"]
+}
+
 test "a restart loses a node's ballot, its question and the rounds it was refused for" {
   var ride = Agreement(3)
   _ = ride.step(2, :ask)
@@ -64,6 +72,7 @@ fn Agreement.random_input(self, edit rng: Rng) -> Input {
     1 => :retry
     2 => :restart
     3 => :ask
+    4 | 5 => :withdraw("cab-{rng.below(3)}")
     else => :receive(rng.between(oldest, @packets.size - 1))
   }
 }
@@ -105,6 +114,12 @@ test "whatever came before, two undisturbed retries in any majority get an answe
   for _ in 0..rng.below(300) {
     input = ride.random_input(edit rng)
     _ = ride.step(rng.below(node_count), input)
+  }
+
+  // It takes a cab on offer, and withdrawals may have left the node with none.
+  saved = ride.nodes[majority[0]].saved
+  if saved.wanted is none and not saved.withdrawn.is_empty() {
+    _ = ride.step(majority[0], :propose("cab-0"))
   }
 
   for _ in 0..2 { ride.retry_among(majority[0], majority, edit rng) }

@@ -11,6 +11,8 @@ pub data Saved {
   // The round of this node's latest ballot. Using a ballot twice could give it two cabs.
   last_round: Int = 0,
   wanted: Cab? = none,
+  // The cabs that it won't take over, until it's told to propose them again.
+  withdrawn: Set<Cab> = Set(),
   confirmed: Cab? = none,
   // If this were lost, a node that kept crashing could keep interrupting everyone else's ballots.
   retries: Int = 0,
@@ -74,7 +76,7 @@ pub fn Node.propose(edit self, cab: Cab) -> Outgoing? {
     result is none and identical(self, old self)
   } else if old @saved.has_proposed_since_retry {
     result == Outgoing { to: :everyone, message: :prepare(old @latest_ballot(), cab) }
-      and @saved == Saved { ..(old @saved), wanted: cab }
+      and @saved == Saved { ..(old @saved), wanted: cab, withdrawn: @saved.withdrawn }
       and only_changes_cab(old @phase, @phase, cab)
   } else {
     @phase is :preparing(promises)
@@ -87,6 +89,7 @@ pub fn Node.propose(edit self, cab: Cab) -> Outgoing? {
   }
 
   if @saved.confirmed is not none { return none }
+  @saved.withdrawn.swap_remove(cab)
   @saved.wanted = cab
   if not @saved.has_proposed_since_retry {
     @saved.has_proposed_since_retry = true
@@ -116,6 +119,22 @@ fn Node.start_ballot(edit self, cab: Cab) -> Outgoing {
   ballot = @latest_ballot()
   @phase = :preparing(Promises { ballot, wanted: cab })
   Outgoing { to: :everyone, message: :prepare(ballot, cab) }
+}
+
+// Stops trying for this cab. It may still win if it was already accepted, since a proposer has to
+// carry it forward all the same: some node may have confirmed it.
+pub fn Node.withdraw(edit self, cab: Cab) {
+  if @saved.confirmed is not none { return }
+  @saved.withdrawn.add(cab)
+  if @saved.wanted != cab { return }
+
+  // A ballot that's asking for a cab that's still on offer goes on, and the node takes that over.
+  if @phase is :accepting(votes) and not @saved.withdrawn.has(votes.proposal.cab) {
+    @saved.wanted = votes.proposal.cab
+  } else {
+    @saved.wanted = none
+    @phase = :idle
+  }
 }
 
 // Someone wants to know the ride's cab. A node that doesn't know it asks the others until it does.
@@ -190,6 +209,16 @@ pub spec fn due_answer(saved: Saved, message: Message) -> Message? {
   }
 }
 
+// The cab that a message tells of, while the ride is still open.
+spec fn named_cab(message: Message) -> Cab? {
+  match message {
+    :prepare(_, cab) => cab
+    :promise(_, accepted) => accepted?.cab
+    :accept(proposal) | :accepted(proposal) => proposal.cab
+    :refused(_) | :confirmed(_) | :inquire => none
+  }
+}
+
 pub spec fn completes_majority(others: [NodeId], id: NodeId, node_count: Int) -> Bool {
   not others.has(id) and 2 * (others.size + 1) > node_count
 }
@@ -234,8 +263,10 @@ pub fn Node.receive(edit self, from: NodeId, message: Message) -> Outgoing? {
     result == Outgoing { to: :one(from), message: answer }
   }
 
-  // It waits on any ride that it hears of, until it's told the cab.
-  claim if old @is_waiting() or message is :prepare(_, _) | :accept(_) {
+  // It waits on any ride that it hears of, until it's told the cab, unless it has withdrawn the one
+  // that it hears of.
+  claim if old @is_waiting()
+      or (named_cab(message) is some(cab) and not @saved.withdrawn.has(cab)) {
     @is_waiting() or @saved.confirmed is not none
   }
 
@@ -282,12 +313,18 @@ pub fn Node.receive(edit self, from: NodeId, message: Message) -> Outgoing? {
       @hear_of(wanted)
       Outgoing { to: :one(from), message: @saved.acceptor.prepare(ballot) }
     }
-    :promise(ballot, accepted) => @count_promise(from, ballot, accepted)
+    :promise(ballot, accepted) => {
+      if accepted is some(proposal) { @hear_of(proposal.cab) }
+      @count_promise(from, ballot, accepted)
+    }
     :accept(proposal) => {
       @hear_of(proposal.cab)
       Outgoing { to: :one(from), message: @saved.acceptor.accept(proposal) }
     }
-    :accepted(proposal) => @count_acceptance(from, proposal)
+    :accepted(proposal) => {
+      @hear_of(proposal.cab)
+      @count_acceptance(from, proposal)
+    }
     :refused(promised) => {
       @rival_round = max(@rival_round, promised.round)
       none
@@ -302,7 +339,7 @@ pub fn Node.receive(edit self, from: NodeId, message: Message) -> Outgoing? {
 
 // Remembers a cab to propose, in case the ride's proposer never finishes.
 fn Node.hear_of(edit self, cab: Cab) {
-  if @saved.wanted is none { @saved.wanted = cab }
+  if @saved.wanted is none and not @saved.withdrawn.has(cab) { @saved.wanted = cab }
 }
 
 fn Node.count_promise(edit self, from: NodeId, ballot: Ballot, accepted: Proposal?) -> Outgoing? {

@@ -161,3 +161,102 @@ test "a node that's asked about a ride inquires until it's told" {
   expect node.ask() is none
   expect node.receive(2, :inquire) == Outgoing { to: :one(2), message: :confirmed("red") }
 }
+
+// Each kind of message that tells of this cab.
+fn news_of(cab: Str) -> Message {
+  each(
+    Message.prepare(ballot(4, 2), cab),
+    Message.promise(ballot(1, 0), proposal(0, 2, cab)),
+    Message.accept(proposal(4, 2, cab)),
+    Message.accepted(proposal(1, 0, cab)),
+  )
+}
+
+test "a withdrawal stops a ballot that's collecting promises" {
+  var node = Node(0, 3, Saved {})
+  _ = node.propose("red")
+  _ = node.receive(0, :promise(ballot(1, 0), none))
+  node.withdraw("red")
+  for from in 0..3 {
+    expect node.receive(from, :promise(ballot(1, 0), none)) is none
+  }
+
+  expect not node.is_waiting() and node.retry() is none
+}
+
+test "a withdrawal stops a ballot that's collecting acceptances" {
+  var node = Node(0, 3, Saved {})
+  _ = node.propose("red")
+  for from in 0..2 { _ = node.receive(from, :promise(ballot(1, 0), none)) }
+  node.withdraw("red")
+  for from in 0..3 {
+    expect node.receive(from, :accepted(proposal(1, 0, "red"))) is none
+  }
+
+  expect node.saved.confirmed is none and not node.is_waiting()
+}
+
+test "a node takes over the next other cab, and never the withdrawn one, even after a restart" {
+  var node = Node(0, 3, Saved {})
+  if each(false, true) { _ = node.receive(1, :prepare(ballot(1, 1), "red")) }
+  node.withdraw("red")
+  node = node.restarted()
+  _ = node.receive(2, news_of("red"))
+  expect not node.is_waiting()
+  _ = node.receive(2, news_of("blue"))
+  expect node.retry()?.message is some(:prepare(_, "blue"))
+}
+
+test "a node still answers requests for a cab that it withdrew" {
+  var node = Node(0, 3, Saved {})
+  red = proposal(1, 1, "red")
+  node.withdraw("red")
+  expect node.receive(1, :prepare(red.ballot, "red"))?.message == :promise(red.ballot, none)
+  expect node.receive(1, :accept(red))?.message == :accepted(red)
+  _ = node.receive(1, :confirmed("red"))
+  node.withdraw("red")
+  expect node.saved.confirmed == "red"
+}
+
+test "a node that was asked goes on inquiring once its cab is withdrawn" {
+  var node = Node(0, 3, Saved {})
+  _ = node.propose("red")
+  _ = node.ask()
+  node.withdraw("red")
+  expect node.retry() == to_all(:inquire)
+}
+
+test "a proposal puts its own cab back on offer, and no other" {
+  var node = Node(0, 3, Saved {})
+  for cab in ["red", "red", "blue"] { node.withdraw(cab) }
+  expect node.propose("red") == to_all(:prepare(ballot(1, 0), "red"))
+  expect node.saved.withdrawn.keys() == ["blue"]
+}
+
+test "a node that wants another cab goes on, and carries a withdrawn one forward if it has to" {
+  var node = Node(0, 3, Saved { last_round: 1 })
+  red = proposal(2, 0, "red")
+  _ = node.propose("blue")
+  node.withdraw("red")
+  expect node.receive(0, :promise(red.ballot, none)) is none
+  expect node.receive(1, :promise(red.ballot, proposal(1, 1, "red"))) == to_all(:accept(red))
+  node.withdraw("red")
+  expect node.saved.wanted == "blue"
+  expect node.receive(0, :accepted(red)) is none
+  expect node.receive(1, :accepted(red)) == to_all(:confirmed("red"))
+}
+
+test "a ballot that's carrying another cab forward goes on, unless that's withdrawn too" {
+  var node = Node(0, 3, Saved { last_round: 1 })
+  blue = proposal(2, 0, "blue")
+  _ = node.propose("red")
+  for from in 0..2 {
+    _ = node.receive(from, :promise(blue.ballot, proposal(1, 1, "blue")))
+  }
+
+  cabs = each<List<Cab>>(["red"], ["red", "blue"], ["blue", "red"])
+  for cab in cabs { node.withdraw(cab) }
+  expect node.is_waiting() == not cabs.has("blue")
+  for from in 0..2 { _ = node.receive(from, :accepted(blue)) }
+  expect (node.saved.confirmed == "blue") == not cabs.has("blue")
+}
