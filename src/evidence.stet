@@ -21,7 +21,7 @@ pub spec fn History.backs_message(self, from: NodeId, message: Message) -> Bool 
 
 spec fn History.backs_phase(self, phase: Phase) -> Bool {
   match phase {
-    :idle => true
+    :idle | :paused => true
     :preparing(promises) => @offered.has(promises.wanted)
       and @has_report(promises.highest)
       and every id in promises.from { @vouches(id, promises.ballot, promises.highest) }
@@ -49,7 +49,12 @@ spec fn History.backs_acceptor(self, node: Node) -> Bool {
     }
 }
 
+// The node may yet ask for a cab in this ballot.
 spec fn is_preparing(node: Node, ballot: Ballot) -> Bool {
+  if node.phase is :paused {
+    return ballot == Ballot { round: node.saved.last_round, proposer: node.id }
+  }
+
   node.phase is :preparing(promises) and promises.ballot == ballot
 }
 
@@ -92,7 +97,7 @@ spec fn keeps_promises(was: Node, now: Node, sent: Message?) -> Bool {
 
 spec fn uses_fresh_ballot(was: Node, now: Node) -> Bool {
   latest = Ballot { round: now.saved.last_round, proposer: now.id }
-  if now.phase is not :preparing(_) { return latest.round == was.saved.last_round }
+  if now.phase is :idle | :accepting(_) { return latest.round == was.saved.last_round }
   is_preparing(now, latest) and (is_preparing(was, latest) or latest.round > was.saved.last_round)
 }
 

@@ -46,7 +46,12 @@ fn Promises.add(edit self, from: NodeId, accepted: Proposal?) {
 
 pub data Acceptances { proposal: Proposal, from: List<NodeId> }
 
-pub type Phase = idle | preparing(Promises) | accepting(Acceptances)
+pub type Phase =
+  | idle
+  | preparing(Promises)
+  // The latest ballot's cab was withdrawn before it was asked for, so the ballot may have another.
+  | paused
+  | accepting(Acceptances)
 
 pub type Node {
   pub readonly id: NodeId,
@@ -58,7 +63,7 @@ pub type Node {
   is_asked: Bool = false,
 }
   claim @saved.confirmed is none or @phase is :idle
-  claim @saved.wanted is not none or @phase is :idle
+  claim @saved.wanted is not none or @phase is :idle | :paused
   claim every method { @rival_round >= old @rival_round }
 
 // Starts a node from what it saved, which is `Saved {}` the first time.
@@ -97,6 +102,10 @@ pub fn Node.propose(edit self, cab: Cab) -> Outgoing? {
   }
 
   if edit @phase is :preparing(promises) { promises.wanted = cab }
+  if @phase is :paused {
+    @phase = :preparing(Promises { ballot: @latest_ballot(), wanted: cab })
+  }
+
   Outgoing { to: :everyone, message: :prepare(@latest_ballot(), cab) }
 }
 
@@ -104,6 +113,13 @@ fn Node.latest_ballot(self) -> Ballot { Ballot { round: @saved.last_round, propo
 
 // The ballot in progress goes on, and is for the new cab unless it has already asked for one.
 spec fn only_changes_cab(was: Phase, now: Phase, cab: Cab) -> Bool {
+  if was is :paused {
+    return now is :preparing(fresh)
+      and fresh.wanted == cab
+      and fresh.from.is_empty()
+      and fresh.reports.is_empty()
+  }
+
   :preparing(before) = was else return identical(now, was)
   now is :preparing(after)
     and after.wanted == cab
@@ -133,7 +149,7 @@ pub fn Node.withdraw(edit self, cab: Cab) {
     @saved.wanted = votes.proposal.cab
   } else {
     @saved.wanted = none
-    @phase = :idle
+    @phase = if @phase is :preparing(_) | :paused { :paused } else { :idle }
   }
 }
 

@@ -260,3 +260,24 @@ test "a ballot that's carrying another cab forward goes on, unless that's withdr
   for from in 0..2 { _ = node.receive(from, :accepted(blue)) }
   expect (node.saved.confirmed == "blue") == not cabs.has("blue")
 }
+
+test "a proposal takes up a ballot whose cab was withdrawn before it was asked for" {
+  var node = Node(0, 3, Saved {})
+  next = proposal(1, 0, each("red", "blue"))
+  _ = node.propose("red")
+  node.withdraw("red")
+  expect node.propose(next.cab) == to_all(:prepare(next.ballot, next.cab))
+  expect node.receive(0, :promise(next.ballot, none)) is none
+  expect node.receive(1, :promise(next.ballot, none)) == to_all(:accept(next))
+}
+
+test "a ballot that asked for a withdrawn cab never asks for another" {
+  var node = Node(0, 1, Saved {})
+  red = proposal(1, 0, "red")
+  _ = node.propose("red")
+  expect node.receive(0, :promise(red.ballot, none)) == to_all(:accept(red))
+  node.withdraw("red")
+  expect node.propose("blue") == to_all(:prepare(red.ballot, "blue"))
+  expect node.receive(0, :promise(red.ballot, none)) is none
+  expect node.retry() == to_all(:prepare(ballot(2, 0), "blue"))
+}
