@@ -29,11 +29,17 @@ pub type Referee {
 }
 
 pub fn Referee.new(scenario: Scenario) -> Referee {
-  Referee {
+  var referee = Referee {
     first_wait: scenario.first_wait,
     is_up: List.filled(scenario.nodes.size, true),
     sides: List.filled(scenario.nodes.size, 0),
   }
+
+  for event in scenario.events {
+    if event.action is :propose(_, ride, _) | :ask(_, ride) { _ = referee.id_of(ride) }
+  }
+
+  referee
 }
 
 pub fn Referee.check_step(edit self, run: Simulation) {

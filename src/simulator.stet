@@ -156,7 +156,7 @@ pub type Note =
 pub type Simulation {
   pub readonly scenario: Scenario,
   pub readonly now: Duration = 0s,
-  pub readonly rides: Map<Ride, RideState> = Map(),
+  pub readonly rides: Map<Ride, RideState>,
   pub readonly notes: List<Note> = [],  // These are from the latest `advance`.
   is_up: List<Bool>,
   // For each node, the rides that it's waiting on, with the `time_out` of each one's next retry.
@@ -192,9 +192,22 @@ spec fn keeps_answers(was: [Question], now: [Question]) -> Bool {
 pub fn Simulation.new(scenario: Scenario, seed: Int) -> Simulation uses nothing {
   is_up = List.filled(scenario.nodes.size, true)
   timers = List.filled(scenario.nodes.size, Map<RideId, TaskId>())
-  var simulation = Simulation { scenario, is_up, timers, rng: random.new(seed) }
+  rides = listed_rides(scenario)
+  var simulation = Simulation { scenario, rides, is_up, timers, rng: random.new(seed) }
   for event in scenario.events { simulation.schedule(event.at, :play(event)) }
   simulation
+}
+
+// Every ride of the scenario, in the order of its first `propose` or `ask`.
+fn listed_rides(scenario: Scenario) -> Map<Ride, RideState> {
+  var rides = Map<Ride, RideState>()
+  for event in scenario.events {
+    if event.action is :propose(_, ride, _) | :ask(_, ride) and not rides.has(ride) {
+      rides[ride] = RideState(scenario.nodes.size)
+    }
+  }
+
+  rides
 }
 
 // Plays the scenario to its end.
@@ -232,8 +245,8 @@ fn Simulation.schedule(edit self, wait: Duration, take task: Task) -> ignorable 
 fn Simulation.play(edit self, event: Event) {
   @notes.push(:played(event))
   match event.action {
-    :propose(node, ride, cab) => @step(@find_or_add(ride), node, :propose(cab))
-    :ask(node, ride) => @ask(@find_or_add(ride), node)
+    :propose(node, ride, cab) => @step(@id_of(ride), node, :propose(cab))
+    :ask(node, ride) => @ask(@id_of(ride), node)
     :crash(node) => {
       @is_up[node] = false
       for ride_id in @timers[node].keys() { @rides.value_at(ride_id).crash(node, @now) }
@@ -247,8 +260,8 @@ fn Simulation.play(edit self, event: Event) {
   }
 }
 
-fn Simulation.find_or_add(edit self, ride: Ride) -> RideId {
-  @rides.position_or_insert(ride, RideState(@scenario.nodes.size))
+fn Simulation.id_of(self, ride: Ride) -> RideId {
+  @rides.position(ride) else panic("a scenario only names rides that it proposes for")
 }
 
 fn Simulation.ask(edit self, ride_id: RideId, node: NodeId) {
