@@ -469,3 +469,195 @@ test "expectations only watch, and --runs counts what each seed gives alone" wit
     for case in 0..300 { check_against_onlooker(case) }
   })
 }
+
+test "another cab wins a ride whose first was withdrawn" with scenarios {
+  input = """
+    nodes a b c
+    at 0s delay 10ms
+    at 0s split a | b c
+    at 0s propose a zoo red
+    at 1s withdraw a zoo red
+    at 2s heal
+    at 10s propose b zoo blue
+    at 11s ask a zoo
+    """
+  stdout = """
+    ride  cab   confirmed at  known to
+    zoo   blue  10.040s       a b c
+
+    asked a about zoo at 11.000s: blue, at 11.000s
+
+    """
+  with_tool(() => {
+    expect run_command("", input: input) == CommandResult { stdout }
+  })
+}
+
+test "a ride with nothing left on offer is still waiting, with every seed" with scenarios {
+  input = """
+    nodes a b c
+    at 0s delay 10ms
+    at 0s split a | b c
+    at 0s propose a zoo red
+    at 1s withdraw a zoo red
+    at 2s heal
+    expect zoo waiting
+    """
+  stdout = """
+    seeds 1 to 20
+
+    ride  cab            runs  first seed
+    zoo   still waiting  20    1
+
+    ride  shortest wait  median  longest  longest seed
+    zoo   -              -       -        -
+
+    line 7: expect zoo waiting: held
+
+    """
+  with_tool(() => {
+    expect run_command("--runs 20", input: input) == CommandResult { stdout }
+  })
+}
+
+test "a withdrawal stops a ballot, and the nodes that took its cab over" with scenarios {
+  input = """
+    nodes a b c
+    at 0s delay 10ms
+    at 0s propose a zoo red
+    at 15ms withdraw a zoo red
+    at 15ms withdraw b zoo red
+    at 15ms withdraw c zoo red
+    at 5s propose c zoo blue
+    """
+  stdout = """
+    ride  cab   confirmed at  known to
+    zoo   blue  5.040s        a b c
+
+    """
+  with_tool(() => {
+    expect run_command("", input: input) == CommandResult { stdout }
+  })
+}
+
+test "an early withdrawal outlasts a restart, and doesn't change the order of the rides"
+    with scenarios {
+  input = """
+    nodes a b c
+    at 0s delay 10ms
+    at 0s withdraw b zoo red
+    at 0s withdraw c zoo red
+    at 0s propose a pier green
+    at 1s crash b
+    at 2s restart b
+    at 3s propose a zoo red
+    at 3.015s crash a
+    """
+  stdout = """
+    ride  cab    confirmed at   known to
+    pier  green  0.040s         a b c
+    zoo   -      still waiting
+
+    """
+  with_tool(() => {
+    expect run_command("", input: input) == CommandResult { exit_code: 1, stdout }
+  })
+}
+
+test "a node still votes for a cab that it withdrew, and a withdrawal starts no wait"
+    with scenarios {
+  input = """
+    nodes a b c
+    at 0s delay 10ms
+    at 0s crash c
+    at 0s withdraw b zoo red
+    at 1s propose a zoo red
+    expect zoo within 40ms
+    """
+  stdout = """
+    ride  cab  confirmed at  known to
+    zoo   red  1.040s        a b
+
+    line 6: expect zoo within 40ms: held
+
+    """
+  with_tool(() => {
+    expect run_command("", input: input) == CommandResult { stdout }
+  })
+}
+
+test "a proposal puts a withdrawn cab back on offer" with scenarios {
+  input = """
+    nodes a b c
+    at 0s delay 10ms
+    at 0s split a | b c
+    at 0s propose a zoo red
+    at 1s withdraw a zoo red
+    at 2s heal
+    at 3s withdraw a zoo red
+    at 10s propose a zoo red
+    """
+  stdout = """
+    ride  cab  confirmed at  known to
+    zoo   red  10.040s       a b c
+
+    """
+  with_tool(() => {
+    expect run_command("", input: input) == CommandResult { stdout }
+  })
+}
+
+test "a withdrawal touches no other cab or ride" with scenarios {
+  input = """
+    nodes a b c
+    at 0s delay 10ms
+    at 0s propose a zoo red
+    at 0s propose a pier red
+    at 5ms withdraw a zoo blue
+    at 5ms withdraw a pier red
+    at 5ms withdraw b pier red
+    at 5ms withdraw c pier red
+    at 1s propose b zoo blue
+    """
+  stdout = """
+    ride  cab  confirmed at   known to
+    zoo   red  0.040s         a b c
+    pier  -    still waiting
+
+    """
+  with_tool(() => {
+    expect run_command("", input: input) == CommandResult { exit_code: 1, stdout }
+  })
+}
+
+test "exits with 2 for a withdrawal of another ride's cab" with scenarios {
+  input = """
+    nodes a b c
+    at 0s propose a zoo red
+    at 0s propose b pier blue
+    at 5ms withdraw a pier blue
+    at 5ms withdraw a zoo blue
+    """
+  with_tool(() => {
+    expect run_command("", input: input) == refusal("line 5: blue isn't proposed for zoo")
+  })
+}
+
+test "a trace shows a withdrawal, and no retry after it" with scenarios {
+  input = "nodes a b\nat 0s split a | b\nat 0s propose a zoo red\nat 5ms withdraw a zoo red"
+  stdout = """
+    0.000s  split a | b
+    0.000s  propose a zoo red
+    0.000s    zoo: a -> b prepare 1.a (lost to the split)
+    0.000s    zoo: a -> a prepare 1.a
+    0.000s    zoo: a -> a promise 1.a
+    0.005s  withdraw a zoo red
+
+    ride  cab  confirmed at   known to
+    zoo   -    still waiting
+
+    """
+  with_tool(() => {
+    expect run_command("--trace", input: input) == CommandResult { exit_code: 1, stdout }
+  })
+}

@@ -92,6 +92,7 @@ pub fn Referee.check_end(self, scenario: Scenario) {
 fn Referee.play(edit self, action: Action) {
   match action {
     :propose(node, ride, cab) => @step(@id_of(ride), node, :propose(cab))
+    :withdraw(node, ride, cab) => @step(@id_of(ride), node, :withdraw(cab))
     :ask(node, ride) => @step(@id_of(ride), node, :ask)
     :crash(node) => {
       @is_up[node] = false

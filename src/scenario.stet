@@ -10,6 +10,7 @@ pub type Ride = Text
 
 pub type Action =
   | propose(node: NodeId, ride: Ride, cab: Cab)
+  | withdraw(node: NodeId, ride: Ride, cab: Cab)
   | ask(node: NodeId, ride: Ride)
   | crash(NodeId)
   | restart(NodeId)
@@ -51,6 +52,7 @@ type Draft {
 }
 
 const nodes_come_first = "a scenario begins with its nodes, as in: nodes a b c"
+const line_usage = "expected one of: at TIME EVENT, retry TIME, end TIME, expect RIDE CONDITION"
 
 pub fn parse(source: Str) -> Scenario uses nothing {
   var draft = Draft {}
@@ -109,22 +111,31 @@ fn default_end(events: [Event], first_wait: Duration, node_count: Size) -> Durat
 
 // Refuses an event that couldn't happen, since skipping it would leave a fault untested.
 fn Scenario.check_timeline(self) {
-  var is_up = List.filled(@nodes.size, true), rides = Set<Ride>()
+  var is_up = List.filled(@nodes.size, true), rides = Set<Ride>(), unproposed = Set<(Ride, Cab)>()
   for event in @events {
-    if event.action is :propose(_, ride, _) { rides.add(ride) }
+    if event.action is :withdraw(_, ride, cab) { unproposed.add((ride, cab)) }
+  }
+
+  for event in @events {
+    :propose(_, ride, cab) = event.action else continue
+    rides.add(ride)
+    unproposed.swap_remove((ride, cab))
   }
 
   for event in @events {
     if event.at >= @end { fail event.invalid("the run ends at {@end}") }
     match event.action {
-      :propose(id, _, _) | :ask(id, _) | :crash(id) if not is_up[id] => {
+      :propose(id, _, _) | :withdraw(id, _, _) | :ask(id, _) | :crash(id) if not is_up[id] => {
         fail event.invalid("{@nodes[id]} is down at {event.at}")
       }
       :restart(id) if is_up[id] => fail event.invalid("{@nodes[id]} isn't down at {event.at}")
       :ask(_, ride) if not rides.has(ride) => fail event.invalid("no cab is proposed for {ride}")
+      :withdraw(_, ride, cab) if unproposed.has((ride, cab)) => {
+        fail event.invalid("{cab} isn't proposed for {ride}")
+      }
       :crash(id) => is_up[id] = false
       :restart(id) => is_up[id] = true
-      :propose(_, _, _) | :ask(_, _) | :network(_) => {}
+      :propose(_, _, _) | :withdraw(_, _, _) | :ask(_, _) | :network(_) => {}
     }
   }
 }
@@ -179,7 +190,7 @@ fn Draft.read_line(edit self, words: [Str], line_number: Int) {
       text = words.join(" ")
       @expectations.push(Expectation { ride: words[1], condition, line_number, text })
     }
-    else => fail Mistake { reason: "expected one of: at TIME EVENT, retry TIME, end TIME" }
+    else => fail Mistake { reason: line_usage }
   }
 }
 
@@ -191,6 +202,7 @@ fn Draft.add_node(edit self, name: Str) {
 fn Draft.read_action(self, words: [Str]) -> Action {
   match words {
     ["propose", node, ride, cab] => :propose(@read_node(node), ride, cab)
+    ["withdraw", node, ride, cab] => :withdraw(@read_node(node), ride, cab)
     ["ask", node, ride] => :ask(@read_node(node), ride)
     ["crash", node] => :crash(@read_node(node))
     ["restart", node] => :restart(@read_node(node))
@@ -206,16 +218,17 @@ fn Draft.read_action(self, words: [Str]) -> Action {
 }
 
 table usage(verb: Str) -> Str {
-  "propose" => "propose NODE RIDE CAB"
-  "ask"     => "ask NODE RIDE"
-  "crash"   => "crash NODE"
-  "restart" => "restart NODE"
-  "split"   => "split NODES | NODES"
-  "heal"    => "nothing after heal"
-  "loss"    => "loss PERCENT"
-  "repeat"  => "repeat PERCENT"
-  "delay"   => "delay TIME, or delay SHORTEST LONGEST"
-  else      => "propose, ask, crash, restart, split, heal, loss, repeat or delay"
+  "propose"  => "propose NODE RIDE CAB"
+  "withdraw" => "withdraw NODE RIDE CAB"
+  "ask"      => "ask NODE RIDE"
+  "crash"    => "crash NODE"
+  "restart"  => "restart NODE"
+  "split"    => "split NODES | NODES"
+  "heal"     => "nothing after heal"
+  "loss"     => "loss PERCENT"
+  "repeat"   => "repeat PERCENT"
+  "delay"    => "delay TIME, or delay SHORTEST LONGEST"
+  else       => "propose, withdraw, ask, crash, restart, split, heal, loss, repeat or delay"
 }
 
 const expectation_usage = "expected expect RIDE, and then one of: gets CAB..., within TIME, "

@@ -20,6 +20,7 @@ test "reads every kind of line" {
     at 4s crash c
     at 5s restart c
     at 6s ask c airport
+    at 7s withdraw a airport red
     """)
   expect scenario.nodes == ["a", "b", "c"]
   expect scenario.first_wait == 1s and scenario.end == 2m
@@ -34,6 +35,7 @@ test "reads every kind of line" {
     :crash(2),
     :restart(2),
     :ask(2, "airport"),
+    :withdraw(0, "airport", "red"),
   ]
 }
 
@@ -74,7 +76,8 @@ test problem {
 fn line_problem(line: Str) -> Text { problem("nodes a b c\n{line}").trim_prefix("2: ") }
 
 test line_problem {
-  "heal"                  => "expected one of: at TIME EVENT, retry TIME, end TIME"
+  "heal"                  => "expected one of: at TIME EVENT, retry TIME, end TIME, expect RIDE CONDITION"
+  "at 1s cancel a zoo"    => "expected propose, withdraw, ask, crash, restart, split, heal, loss, repeat or delay"
   "retry 0s"              => "the wait before a retry can't be zero"
   "at -1s heal"           => "expected a time such as 250ms or 2s, but found -1s"
   "at 5 heal"             => "expected a time such as 250ms or 2s, but found 5"
@@ -199,3 +202,19 @@ test "an expectation of any other form is refused" {
 }
 
 expect problem("expect zoo waiting\nnodes a\nat 0s propose a zoo red") == "1: {nodes_come_first}"
+
+fn withdrawal_problem(lines: Str) -> Text {
+  problem("nodes a b c\n{lines}\nat 2s propose a zoo red\nat 2s propose b pier blue\nend 5s")
+}
+
+test withdrawal_problem {
+  "at 1s withdraw c zoo red"                           => "no problem"
+  "at 3s withdraw a zoo red\nat 3s withdraw a zoo red" => "no problem"
+  "at 1s withdraw a zoo"                               => "2: expected withdraw NODE RIDE CAB"
+  "at 1s withdraw a zoo red blue"                      => "2: expected withdraw NODE RIDE CAB"
+  "at 1s withdraw d zoo red"                           => "2: there's no node called d"
+  "at 1s withdraw a zoo blue"                          => "2: blue isn't proposed for zoo"
+  "at 1s withdraw a park red"                          => "2: red isn't proposed for park"
+  "at 1s withdraw c zoo red\nat 0s crash c"            => "2: c is down at 1s"
+  "at 5s withdraw a zoo red"                           => "2: the run ends at 5s"
+}

@@ -246,6 +246,7 @@ fn Simulation.play(edit self, event: Event) {
   @notes.push(:played(event))
   match event.action {
     :propose(node, ride, cab) => @step(@id_of(ride), node, :propose(cab))
+    :withdraw(node, ride, cab) => @step(@id_of(ride), node, :withdraw(cab))
     :ask(node, ride) => @ask(@id_of(ride), node)
     :crash(node) => {
       @is_up[node] = false
