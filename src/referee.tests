@@ -78,6 +78,7 @@ fn is_in_step(real: Node, own: Node) -> Bool {
   real.saved == own.saved
     and real.is_waiting() == own.is_waiting()
     and (real.phase is :idle) == (own.phase is :idle)
+    and (real.saved.confirmed is not none or real.rival_round == own.rival_round)
 }
 
 // No event, message or retry that was due has been left out.

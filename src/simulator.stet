@@ -160,8 +160,11 @@ pub type Simulation {
   pub readonly notes: List<Note> = [],  // These are from the latest `advance`.
   is_up: List<Bool>,
   // For each node, the rides that it's waiting on, with the `time_out` of each one's next retry.
-  // It has saved all that matters of the others, so a crash or a restart only touches these.
   timers: List<Map<RideId, TaskId>>,
+  // For each node, the open rides that it has dealt with since it last started, while it wasn't
+  // waiting on them. A withdrawal can leave such a ride with a paused ballot or a refusal. The node
+  // has saved all that matters of the rest, so a restart only touches these and those with timers.
+  set_aside: List<Set<RideId>>,
   network: Network = Network(),
   rng: Rng,
   queue: Heap<Scheduled> = Heap(),
@@ -192,8 +195,9 @@ spec fn keeps_answers(was: [Question], now: [Question]) -> Bool {
 pub fn Simulation.new(scenario: Scenario, seed: Int) -> Simulation uses nothing {
   is_up = List.filled(scenario.nodes.size, true)
   timers = List.filled(scenario.nodes.size, Map<RideId, TaskId>())
+  set_aside = List.filled(scenario.nodes.size, Set<RideId>())
   rides = listed_rides(scenario)
-  var simulation = Simulation { scenario, rides, is_up, timers, rng: random.new(seed) }
+  var simulation = Simulation { scenario, rides, is_up, timers, set_aside, rng: random.new(seed) }
   for event in scenario.events { simulation.schedule(event.at, :play(event)) }
   simulation
 }
@@ -255,7 +259,9 @@ fn Simulation.play(edit self, event: Event) {
     :restart(node) => {
       @is_up[node] = true
       lost_timers = replace(edit @timers[node], Map())
-      for ride_id in lost_timers.keys().sorted() { @step(ride_id, node, :restart) }
+      unsaved = Set.of(lost_timers.keys()).union(@set_aside[node])
+      for ride_id in unsaved.keys().sorted() { @step(ride_id, node, :restart) }
+      @set_aside[node] = Set()
     }
     :network(change) => @network.apply(change)
   }
@@ -331,6 +337,7 @@ fn Simulation.update_timer(edit self, ride_id: RideId, node: NodeId) {
   state = @rides.value_at(ride_id).agreement.nodes[node]
   if not state.is_waiting() {
     @timers[node].swap_remove(ride_id)
+    if state.saved.confirmed is none { @set_aside[node].add(ride_id) }
   } else if not @timers[node].has(ride_id) {
     // The wait is random, so that rival proposers don't keep interrupting each other.
     patience = state.patience(@scenario.first_wait)

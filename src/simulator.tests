@@ -221,3 +221,21 @@ test "a node's time of confirmation outlasts its crash, and being told the cab a
   ride = run_three("{events}\nat 3s propose b zoo blue\nat 4s crash c").rides["zoo"]
   expect ride.learned_at == [40ms, 50ms, 50ms]
 }
+
+test "a node that a withdrawal left with no cab still loses what it hadn't saved in a crash" {
+  // Node a's ballot is paused, and b's refusal of it arrives at 20ms.
+  events = """
+    at 0s propose a zoo red
+    at 0s propose b zoo red
+    at 5ms withdraw a zoo red
+    end 30ms
+    """
+  node = run_three(events).rides["zoo"].agreement.nodes[0]
+  expect node.phase is :paused and node.rival_round == 1
+
+  earlier = each("", "at 6ms crash a\nat 7ms restart a")
+  ended = run_three("{events}\n{earlier}\nat 25ms crash a\nat 26ms restart a")
+  restarted = ended.rides["zoo"].agreement.nodes[0]
+  expect restarted.phase is :idle and restarted.rival_round == 0
+  expect restarted.saved.withdrawn.has("red")
+}
