@@ -10,9 +10,14 @@ pub type Audit {
   majority: Int,
   offered: Set<Cab> = Set(),
   offered_at: List<Duration> = [],
-  // The cab that each node was last told to propose, or else the first that it heard of.
+  // The cab that each node was last told to propose, or else the first that it heard of, leaving
+  // out what it has withdrawn.
   wanted: Map<NodeId, Cab> = Map(),
-  heard_at: Map<NodeId, Duration> = Map(),
+  heard_at: Map<NodeId, Duration> = Map(),  // The node has had some cab ever since.
+  withdrawn: Set<(NodeId, Cab)> = Set(),
+  stopped: Set<NodeId> = Set(),          // A withdrawal has stopped these nodes' ballots.
+  asking_for: Map<NodeId, Cab> = Map(),  // What each node's ballot in progress has asked for.
+  proposed_since_retry: Set<NodeId> = Set(),
   // The first majority of promises to reach each ballot's proposer.
   promises: Map<Ballot, Map<NodeId, Proposal?>> = Map(),
   cabs: Map<Ballot, Cab> = Map(),
@@ -33,8 +38,19 @@ pub fn Audit.see(edit self, note: Note, now: Duration) {
       if packet.message is :accept(proposal) { @check_request(proposal) }
       if fate is :delivered { @see_arrival(packet.from, to, packet.message, now) }
     }
+    :retried(ride_id, node) if ride_id == @ride_id => {
+      @proposed_since_retry.swap_remove(node)
+      @asking_for.swap_remove(node)
+      if @wanted.has(node) { @stopped.swap_remove(node) }
+    }
     :learned(ride_id, node, cab) if ride_id == @ride_id => @check_confirmation(node, cab, now)
     else => {}
+  }
+}
+
+pub fn Audit.check_wanted(self, ride: RideState) {
+  for id, node in ride.agreement.nodes {
+    expect @confirmed.has(id) or node.saved.wanted == @wanted.get(id)
   }
 }
 
@@ -67,13 +83,20 @@ fn Audit.see_action(edit self, action: Action, now: Duration) {
     :propose(node, ride, cab) if ride == @ride => {
       @offered.add(cab)
       @offered_at.push(now)
+      @withdrawn.swap_remove((node, cab))
+      @stopped.swap_remove(node)
+      if @proposed_since_retry.add(node) { @asking_for.swap_remove(node) }
       @want(node, cab, now)
     }
+    :withdraw(node, ride, cab) if ride == @ride and not @confirmed.has(node) => @withdraw(node, cab)
     :ask(node, ride) if ride == @ride => {
       @questions.push(Question { node, asked_at: now })
       if @confirmed.get(node) is some(cab) { @answer(node, :given(cab, now)) }
     }
-    :crash(node) => @answer(node, :crashed(now))
+    :crash(node) => {
+      @asking_for.swap_remove(node)
+      @answer(node, :crashed(now))
+    }
     else => {}
   }
 }
@@ -81,6 +104,25 @@ fn Audit.see_action(edit self, action: Action, now: Duration) {
 fn Audit.want(edit self, node: NodeId, cab: Cab, now: Duration) {
   @wanted[node] = cab
   if not @heard_at.has(node) { @heard_at[node] = now }
+}
+
+fn Audit.withdraw(edit self, node: NodeId, cab: Cab) {
+  @withdrawn.add((node, cab))
+  if @wanted.get(node) != cab { return }
+  if @asking_for.get(node) is some(other) and not @withdrawn.has((node, other)) {
+    @wanted[node] = other
+    return
+  }
+
+  @wanted.swap_remove(node)
+  @heard_at.swap_remove(node)
+  @asking_for.swap_remove(node)
+  @promises.retain((ballot, _) => ballot.proposer != node)
+  @stopped.add(node)
+}
+
+fn Audit.hear_of(edit self, node: NodeId, cab: Cab, now: Duration) {
+  if not @wanted.has(node) and not @withdrawn.has((node, cab)) { @want(node, cab, now) }
 }
 
 fn Audit.answer(edit self, node: NodeId, answer: Answer) {
@@ -91,14 +133,21 @@ fn Audit.answer(edit self, node: NodeId, answer: Answer) {
 
 fn Audit.see_arrival(edit self, from: NodeId, to: NodeId, message: Message, now: Duration) {
   match message {
-    :prepare(_, cab) | :accept(Proposal { cab, .. }) | :confirmed(cab) => {
-      if not @wanted.has(to) { @want(to, cab, now) }
+    :prepare(_, cab) | :accept(Proposal { cab, .. }) => @hear_of(to, cab, now)
+    :confirmed(cab) => {
+      @stopped.swap_remove(to)
+      @want(to, cab, now)
     }
     :promise(ballot, accepted) => {
+      if accepted is some(proposal) { @hear_of(to, proposal.cab, now) }
+      if @stopped.has(to) { return }
       edit promises = @promises.get_or_insert(ballot, Map())
       if promises.size < @majority { promises[from] = accepted }
     }
-    :accepted(proposal) => @acceptors.get_or_insert(proposal, Set()).add(from)
+    :accepted(proposal) => {
+      @hear_of(to, proposal.cab, now)
+      @acceptors.get_or_insert(proposal, Set()).add(from)
+    }
     :refused(_) | :inquire => {}
   }
 }
@@ -111,6 +160,7 @@ fn Audit.check_request(edit self, proposal: Proposal) {
     reports = promises.filter_map((_, accepted) => accepted)
     highest = reports.max_by(report => (report.ballot.round, report.ballot.proposer))
     @cabs[proposal.ballot] = highest?.cab else @wanted[proposal.ballot.proposer]
+    @asking_for[proposal.ballot.proposer] = proposal.cab
   }
 
   expect proposal.cab == @cabs[proposal.ballot]
@@ -119,6 +169,7 @@ fn Audit.check_request(edit self, proposal: Proposal) {
 fn Audit.check_confirmation(edit self, node: NodeId, cab: Cab, now: Duration) {
   expect @confirmed.all((_, earlier) => earlier == cab)
   expect @offered.has(cab)
+  expect not @stopped.has(node)
   expect @acceptors.any((proposal, nodes) => proposal.cab == cab and nodes.size >= @majority)
   @confirmed[node] = cab
   @confirmed_at[node] = now

@@ -239,3 +239,36 @@ test "a node that a withdrawal left with no cab still loses what it hadn't saved
   expect restarted.phase is :idle and restarted.rival_round == 0
   expect restarted.saved.withdrawn.has("red")
 }
+
+test "withdrawals and proposals that keep coming don't hold a ride up" (seed: u32) {
+  // A ballot takes 4s, and a changes its mind every second.
+  var source = "nodes a b c\nend 10m\nat 0s delay 1s\nat 0s propose b zoo blue\n"
+  for second in 0..600 {
+    source.add("at {second}s withdraw a zoo red\nat {second}s propose a zoo red\n")
+  }
+
+  // Red is on offer too, so either may win.
+  expect run(parse(source), seed).answers() is ["blue", "blue", "blue"] | ["red", "red", "red"]
+}
+
+test "a withdrawn cab still wins if it was accepted, once another is proposed" {
+  var events = "at 0s propose a zoo red\n"
+  for node in ["a", "b", "c"] { events.add("at 25ms withdraw {node} zoo red\n") }
+  expect run_three(events).answers() == ["-", "-", "-"]
+  expect run_three("{events}at 5s propose c zoo blue").answers() == ["red", "red", "red"]
+}
+
+test "a node that's left with no cab doesn't go back to one that it heard of before" {
+  events = """
+    at 0s loss 100%
+    at 0s propose a zoo red
+    at 0s propose c zoo red
+    at 1ms loss 0%
+    at 1ms propose b zoo blue
+    at 2ms crash b
+    at 15ms withdraw a zoo red
+    at 15ms withdraw c zoo red
+    """
+  expect run_three(events).answers() == ["-", "-", "-"]
+  expect run_three("{events}\nat 1s restart b").answers() == ["blue", "blue", "blue"]
+}

@@ -126,11 +126,53 @@ fn split(names: [Text], is_inside: [Bool]) -> Text {
   "split{inside} |{outside}"
 }
 
-fn check_storm(seed: Int) {
+// Adds withdrawals at the nodes that are up. Most are of a recent cab, and some go to every node.
+// In the calm, a node may withdraw its last cab just before each proposal.
+fn Storm.with_withdrawals(self, edit rng: Rng) -> Storm {
+  scenario = parse(@text)
+  var offers = List<Text>(), last_offers = Map<NodeId, Text>()
+  var is_up = List.filled(scenario.nodes.size, true)
+  var text = "nodes {scenario.nodes.join(" ")}\nretry {scenario.first_wait}\nend {scenario.end}\n"
+  for event in scenario.events {
+    if event.action is :propose(_, ride, cab) and event.at <= @calm_at {
+      offers.push("{ride} {cab}")
+    }
+  }
+
+  var offered = 0
+  for event in scenario.events {
+    if event.at > @calm_at and event.action is :propose(id, ride, cab) {
+      if last_offers.put(id, "{ride} {cab}") is some(last) {
+        text.add("at {event.at} withdraw n{id} {last}\n")
+      }
+    }
+
+    text.add("at {event.at} {event.text}\n")
+    if event.action is :crash(id) | :restart(id) { is_up[id] = not is_up[id] }
+    if event.action is :propose(_, _, _) { offered += 1 }
+    if event.at > @calm_at or rng.chance(0.6) { continue }
+
+    // This may be a cab that's yet to be proposed.
+    offer = offers[(offered - rng.below(6)).clamp(0, offers.size - 1)]
+    share = [0.3, 1.0][rng.below(2)]
+    for id in 0..is_up.size {
+      if is_up[id] and rng.chance(share) { text.add("at {event.at} withdraw n{id} {offer}\n") }
+    }
+
+    if offered >= rides.size and is_up[0] and rng.chance(0.2) {
+      text.add("at {event.at} propose n0 {offer}\n")
+    }
+  }
+
+  Storm { ..self, text }
+}
+
+fn check_storm(seed: Int, has_withdrawals: Bool = false) {
   var rng = random.new(seed)
   node_count = rng.between(1, 7)
   majority = node_count / 2 + 1
-  weather = storm(node_count, edit rng)
+  var weather = storm(node_count, edit rng)
+  if has_withdrawals { weather = weather.with_withdrawals(edit rng) }
   var run = Simulation(parse(weather.text), seed)
   var audits = List.filled_by(rides.size, id => Audit(id, rides[id], majority))
   var referee = Referee(run.scenario)
@@ -139,6 +181,8 @@ fn check_storm(seed: Int) {
     for note in run.notes {
       for edit audit in audits { audit.see(note, run.now) }
     }
+
+    for index, audit in audits { audit.check_wanted(run.rides.value_at(index)) }
   }
 
   referee.check_end(run.scenario)
@@ -153,6 +197,15 @@ test "a storm breaks no rule, and a steady majority then answers" (seed: u32) { 
 test "the same holds for many fixed seeds" {
   set_time_limit(120s)
   for seed in 0..500 { check_storm(seed) }
+}
+
+test "a storm with withdrawals breaks no rule, and a cab on offer gets an answer" (seed: u32) {
+  check_storm(seed, has_withdrawals: true)
+}
+
+test "the same holds for many fixed seeds with withdrawals" {
+  set_time_limit(120s)
+  for seed in 0..500 { check_storm(seed, has_withdrawals: true) }
 }
 
 test "a seed repeats a storm exactly" (seed: u32) {
