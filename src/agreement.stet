@@ -7,7 +7,7 @@ import ./history {
   only_one_cab_is_chosen,
 }
 import ./node { Node, Saved, due_answer }
-import ./protocol { Audience, Cab, Message, NodeId, Outgoing }
+import ./protocol { Audience, Cab, Message, NodeId, Outgoing, Proposal }
 
 pub type PacketId = Int
 
@@ -95,6 +95,27 @@ pub fn Agreement.step(edit self, id: NodeId, input: Input) -> PacketId? {
     old @nodes[id].saved.wanted is not some(cab)
       or @nodes[id].saved.wanted == cab
       or input == :withdraw(cab)
+  }
+
+  // A withdrawal lasts, through restarts too, until the node is told to propose that cab. Nothing
+  // else withdraws a cab.
+  claim if old @nodes[id].saved.confirmed is none {
+    every cab: Cab {
+      @nodes[id].saved.withdrawn.has(cab)
+        == (input == :withdraw(cab)
+          or ((old @nodes[id].saved.withdrawn).has(cab) and input != :propose(cab)))
+    }
+  }
+
+  // A node never offers others a cab that it has withdrawn, and is never the first to ask for it.
+  claim if message_of(@packets, result) is some(:prepare(_, cab)) {
+    not @nodes[id].saved.withdrawn.has(cab)
+  }
+
+  claim if message_of(@packets, result) is some(:accept(proposal)) {
+    not @nodes[id].saved.withdrawn.has(proposal.cab) or any earlier: Proposal {
+      (old @history).proposals.has(earlier) and earlier.cab == proposal.cab
+    }
   }
 
   // However often it's told to propose, a node starts at most one ballot between two retries.

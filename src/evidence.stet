@@ -25,7 +25,8 @@ spec fn History.backs_phase(self, phase: Phase) -> Bool {
     :preparing(promises) => @offered.has(promises.wanted)
       and @has_report(promises.highest)
       and every id in promises.from { @vouches(id, promises.ballot, promises.highest) }
-    :accepting(acceptances) => acceptances.from.all_distinct(id => id)
+    :accepting(acceptances) => @offered.has(acceptances.proposal.cab)
+      and acceptances.from.all_distinct(id => id)
       and every id in acceptances.from { @voted(id, acceptances.proposal) }
   }
 }

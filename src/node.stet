@@ -64,10 +64,14 @@ pub type Node {
 }
   claim @saved.confirmed is none or @phase is :idle
   claim @saved.wanted is not none or @phase is :idle | :paused
+  // It never wants a cab that it has withdrawn, and only collects promises for the one it wants.
+  claim if @saved.wanted is some(cab) { not @saved.withdrawn.has(cab) }
+  claim if @phase is :preparing(promises) { @saved.wanted == promises.wanted }
   claim every method { @rival_round >= old @rival_round }
 
 // Starts a node from what it saved, which is `Saved {}` the first time.
 pub fn Node.new(id: NodeId, node_count: Size, take saved: Saved) -> Node {
+  proved require saved.wanted is not some(cab) or not saved.withdrawn.has(cab)
   claim result.saved == old saved and result.phase is :idle
 
   Node { id, node_count, saved }
@@ -93,15 +97,22 @@ pub fn Node.propose(edit self, cab: Cab) -> Outgoing? {
       and result == Outgoing { to: :everyone, message: :prepare(promises.ballot, cab) }
   }
 
+  // It puts this cab back on offer, and no other.
+  claim every other: Cab {
+    if other != cab {
+      @saved.withdrawn.has(other) == (old @saved.withdrawn).has(other)
+    }
+  }
+
   if @saved.confirmed is not none { return none }
   @saved.withdrawn.swap_remove(cab)
   @saved.wanted = cab
+  if edit @phase is :preparing(promises) { promises.wanted = cab }
   if not @saved.has_proposed_since_retry {
     @saved.has_proposed_since_retry = true
     return @start_ballot(cab)
   }
 
-  if edit @phase is :preparing(promises) { promises.wanted = cab }
   if @phase is :paused {
     @phase = :preparing(Promises { ballot: @latest_ballot(), wanted: cab })
   }
@@ -140,6 +151,24 @@ fn Node.start_ballot(edit self, cab: Cab) -> Outgoing {
 // Stops trying for this cab. It may still win if it was already accepted, since a proposer has to
 // carry it forward all the same: some node may have confirmed it.
 pub fn Node.withdraw(edit self, cab: Cab) {
+  claim @saved.confirmed is not none or @saved.withdrawn.has(cab)
+  claim @saved == Saved { ..(old @saved), wanted: @saved.wanted, withdrawn: @saved.withdrawn }
+  claim @is_asked == old @is_asked
+
+  // A node that wants a different cab goes on trying for it.
+  claim if old @saved.wanted != cab {
+    @saved.wanted == old @saved.wanted and identical(@phase, old @phase)
+  }
+
+  // One that wanted this cab stops at once, unless its ballot is asking for one that's on offer.
+  claim if old @saved.wanted == cab and @saved.confirmed is none {
+    if old @phase is :accepting(votes) and not @saved.withdrawn.has(votes.proposal.cab) {
+      @saved.wanted == votes.proposal.cab and identical(@phase, old @phase)
+    } else {
+      @saved.wanted is none and @phase is :idle | :paused
+    }
+  }
+
   if @saved.confirmed is not none { return }
   @saved.withdrawn.add(cab)
   if @saved.wanted != cab { return }
@@ -247,6 +276,12 @@ pub fn Node.receive(edit self, from: NodeId, message: Message) -> Outgoing? {
 
   // No message changes the cab that a node wants. A rival's only wins by being carried forward.
   claim if old @saved.wanted is some(cab) { @saved.wanted == cab }
+
+  // One that has no cab takes over the next that it hears of, unless it has withdrawn that.
+  claim if old @saved.wanted is none and old @saved.confirmed is none {
+    is_on_offer = named_cab(message) is some(cab) and not @saved.withdrawn.has(cab)
+    @saved.wanted == if is_on_offer { named_cab(message) } else { none }
+  }
 
   // While it collects promises, it notes the report of each one that it counts, and no others.
   claim if @phase is :preparing(now) {
