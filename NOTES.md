@@ -52,8 +52,8 @@
   sends that ballot's `prepare` again and changes the cab that the node wants, though not a cab that
   the ballot has already asked for. One for a ride whose cab the node already knows does nothing.
 - A withdrawal doesn't allow an extra ballot, or withdrawals and proposals that kept coming could
-  break rule 5. A later `propose` takes up the ballot that was stopped, if that hadn't asked for a cab
-  yet, and otherwise waits for the next retry.
+  break rule 5. A `propose` that can't start one takes up the ballot that was stopped, if that hadn't
+  asked for a cab yet, and otherwise waits for the next retry.
 - A scenario is refused, with the line's number, if it proposes at, asks or crashes a node that's
   down, restarts one that's up, asks about a ride that no line proposes for, or has an event at or
   after `end`. So is one that withdraws at a node that's down, or withdraws a cab that no line
