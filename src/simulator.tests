@@ -272,3 +272,26 @@ test "a node that's left with no cab doesn't go back to one that it heard of bef
   expect run_three(events).answers() == ["-", "-", "-"]
   expect run_three("{events}\nat 1s restart b").answers() == ["blue", "blue", "blue"]
 }
+
+test "a ride whose cabs keep being replaced gets one within two minutes of a long split's end" {
+  var source = """
+    nodes a b c
+    at 0s split a | b | c
+    at 0s propose b zoo cab-0
+    at 0s propose c zoo cab-0
+    at 10m propose a zoo cab-0
+    at 1h heal
+    end 2h
+
+    """
+  for number in 0..360 {
+    at = 1h + 10s * number
+    for node in ["a", "b", "c"] { source.add("at {at} withdraw {node} zoo cab-{number}\n") }
+    source.add("at {at} propose a zoo cab-{number + 1}\n")
+  }
+
+  scenario = parse(source)
+  for seed in 1..=100 {
+    expect run(scenario, seed).rides["zoo"].confirmed_at() is some(at) and at <= 1h + 2m
+  }
+}
