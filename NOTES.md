@@ -16,7 +16,9 @@
 3. A ride only gets a cab that somebody proposed for it, and that a majority of the nodes accepted.
 4. A node restarts with only what it saved, and still keeps every promise that it made.
 5. Once a majority can talk steadily, waiting rides get their answer, even if other nodes keep
-   crashing, or new proposals keep coming. That takes a cab that stays on offer at one of its nodes.
+   crashing, or new proposals keep coming. That takes a cab on offer at one of its nodes. It holds
+   after an outage of any length, and while cabs keep being replaced, if each stays long enough for
+   a ballot.
 6. The same scenario and seed always give the same run.
 7. Every seed that `--runs` counts or names gives that same result when it's run alone with `--seed`.
 8. Expectations only watch. They never change what happens in a run or when it ends, and they only
@@ -54,6 +56,8 @@
 - A withdrawal doesn't allow an extra ballot, or withdrawals and proposals that kept coming could
   break rule 5. A `propose` that can't start one takes up the ballot that was stopped, if that hadn't
   asked for a cab yet, and otherwise waits for the next retry.
+- A withdrawal doesn't put off a node's next retry. One that finds the node with nothing to try for
+  still counts, but sends nothing and isn't traced. The next wait begins when it has something again.
 - A scenario is refused, with the line's number, if it proposes at, asks or crashes a node that's
   down, restarts one that's up, asks about a ride that no line proposes for, or has an event at or
   after `end`. So is one that withdraws at a node that's down, or withdraws a cab that no line

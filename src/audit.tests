@@ -38,7 +38,7 @@ pub fn Audit.see(edit self, note: Note, now: Duration) {
       if packet.message is :accept(proposal) { @check_request(proposal) }
       if fate is :delivered { @see_arrival(packet.from, to, packet.message, now) }
     }
-    :retried(ride_id, node) if ride_id == @ride_id => {
+    :retried(ride_id, node) | :idled(ride_id, node) if ride_id == @ride_id => {
       @proposed_since_retry.swap_remove(node)
       @asking_for.swap_remove(node)
       if @wanted.has(node) { @stopped.swap_remove(node) }

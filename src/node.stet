@@ -196,7 +196,8 @@ pub fn Node.ask(edit self) -> Outgoing? {
   Outgoing { to: :everyone, message: :inquire }
 }
 
-// While this is true, the node needs a timer that calls `retry`.
+// While this is true, the node needs a timer that calls `retry`. Only a confirmation or a crash may
+// stop that timer, or withdrawals that kept coming could put the retry off for ever.
 pub fn Node.is_waiting(self) -> Bool {
   @saved.confirmed is none and (@saved.wanted is not none or @is_asked)
 }
@@ -227,9 +228,15 @@ pub fn Node.retry(edit self) -> Outgoing? {
       and result?.message == :prepare(promises.ballot, cab)
   }
 
-  if not @is_waiting() { return none }
+  // It counts even if the node has no cab just now, so that its next one can start a ballot.
+  claim if @saved.confirmed is none {
+    @saved.retries == old @saved.retries + 1 and not @saved.has_proposed_since_retry
+  }
+
+  if @saved.confirmed is not none { return none }
   @saved.retries += 1
   @saved.has_proposed_since_retry = false
+  if not @is_waiting() { return none }
   if @saved.wanted is some(cab) { @start_ballot(cab) } else { @ask() }
 }
 

@@ -54,7 +54,8 @@ pub fn Referee.check_step(edit self, run: Simulation) {
     @play(event.action)
   } else if cause is some(:carried(ride, id, packet, to, fate)) {
     @check_arrival(ride, id, packet, to, fate)
-  } else if cause is some(:retried(ride, node)) {
+  } else if cause is some(:retried(ride, node) | :idled(ride, node)) {
+    expect (cause is some(:retried(_, _))) == @rides.value_at(ride).nodes[node].is_waiting()
     timer = @timers.swap_remove((ride, node)) else panic("the node has no retry to make")
     expect timer.from <= @now <= timer.until
     @retries.increment((ride, node))
@@ -130,9 +131,10 @@ fn Referee.step(edit self, ride: RideId, node: NodeId, input: Input) {
     @learned.push(:learned(ride, node, cab))
   }
 
-  if not @rides.value_at(ride).nodes[node].is_waiting() {
+  state = @rides.value_at(ride).nodes[node]
+  if state.saved.confirmed is not none {
     @stop_timer(ride, node)
-  } else if not @timers.has((ride, node)) {
+  } else if state.is_waiting() and not @timers.has((ride, node)) {
     wait = @first_wait * ((@retries.get((ride, node)) else 0) + 1)
     @timers[(ride, node)] = Window { from: @now + wait, until: @now + wait * 2 }
   }

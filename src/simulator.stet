@@ -151,6 +151,7 @@ pub type Note =
   | played(Event)
   | carried(ride: RideId, id: PacketId, packet: Packet, to: NodeId, fate: Fate)
   | retried(ride: RideId, node: NodeId)
+  | idled(ride: RideId, node: NodeId)  // A retry was due, but the node had nothing to try for.
   | learned(ride: RideId, node: NodeId, cab: Cab)
 
 pub type Simulation {
@@ -159,7 +160,7 @@ pub type Simulation {
   pub readonly rides: Map<Ride, RideState>,
   pub readonly notes: List<Note> = [],  // These are from the latest `advance`.
   is_up: List<Bool>,
-  // For each node, the rides that it's waiting on, with the `time_out` of each one's next retry.
+  // For each node, the rides that have a retry coming, with the `time_out` of each.
   timers: List<Map<RideId, TaskId>>,
   // For each node, the open rides that it has dealt with since it last started, while it wasn't
   // waiting on them. A withdrawal can leave such a ride with a paused ballot or a refusal. The node
@@ -292,7 +293,8 @@ table fate_on_arrival(is_connected: Bool, is_up: Bool) -> Fate {
 fn Simulation.time_out(edit self, ride_id: RideId, node: NodeId, timer: TaskId) {
   if not @is_up[node] or @timers[node].get(ride_id) != timer { return }
   @timers[node].swap_remove(ride_id)
-  @notes.push(:retried(ride_id, node))
+  is_waiting = @rides.value_at(ride_id).agreement.nodes[node].is_waiting()
+  @notes.push(if is_waiting { :retried(ride_id, node) } else { :idled(ride_id, node) })
   @step(ride_id, node, :retry)
 }
 
@@ -332,12 +334,13 @@ fn Simulation.send(edit self, ride_id: RideId, packet_id: PacketId) {
   @schedule(longest, :discard(ride_id, packet_id))
 }
 
-// A node has a timer for just as long as it's waiting on the ride.
+// A node that's waiting on the ride always has a timer, and a withdrawal leaves that running.
 fn Simulation.update_timer(edit self, ride_id: RideId, node: NodeId) {
   state = @rides.value_at(ride_id).agreement.nodes[node]
-  if not state.is_waiting() {
+  if state.saved.confirmed is not none {
     @timers[node].swap_remove(ride_id)
-    if state.saved.confirmed is none { @set_aside[node].add(ride_id) }
+  } else if not state.is_waiting() {
+    @set_aside[node].add(ride_id)
   } else if not @timers[node].has(ride_id) {
     // The wait is random, so that rival proposers don't keep interrupting each other.
     patience = state.patience(@scenario.first_wait)

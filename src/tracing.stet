@@ -5,10 +5,10 @@ import ./simulator { Fate, Note, Simulation }
 
 // A line for each thing that happened in the run's latest step.
 pub fn latest_lines(run: Simulation) -> Text {
-  run.notes.map(note => "{timestamp(run.now)}  {note_text(note, run)}\n").join("")
+  run.notes.filter_map(note => "{timestamp(run.now)}  {try note_text(note, run)}\n").join("")
 }
 
-fn note_text(note: Note, run: Simulation) -> Text {
+fn note_text(note: Note, run: Simulation) -> Text? {
   names = run.scenario.nodes
   match note {
     :played(event) => event.text
@@ -17,6 +17,7 @@ fn note_text(note: Note, run: Simulation) -> Text {
       "  {run.rides.key_at(ride)}: {route} {message_text(packet.message, names)}{remark(fate)}"
     }
     :retried(ride, node) => "  {run.rides.key_at(ride)}: {names[node]} retries"
+    :idled(_, _) => none
     :learned(ride, node, cab) => "  {run.rides.key_at(ride)}: {names[node]} confirms {cab}"
   }
 }
