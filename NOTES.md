@@ -58,6 +58,9 @@
   asked for a cab yet, and otherwise waits for the next retry.
 - A withdrawal doesn't put off a node's next retry. One that finds the node with nothing to try for
   still counts, but sends nothing and isn't traced. The next wait begins when it has something again.
+- A cab that's taken over waits for the node's next retry. But once a node has taken over more cabs
+  than there are nodes, since it last proposed or started, it treats the latest as a `propose`, if
+  that can start a ballot.
 - A scenario is refused, with the line's number, if it proposes at, asks or crashes a node that's
   down, restarts one that's up, asks about a ride that no line proposes for, or has an event at or
   after `end`. So is one that withdraws at a node that's down, or withdraws a cab that no line

@@ -14,7 +14,14 @@ pub type PacketId = Int
 pub data Packet { from: NodeId, to: Audience, message: Message }
 
 // All that can happen to a node.
-pub type Input = propose(Cab) | withdraw(Cab) | ask | retry | restart | receive(PacketId)
+pub type Input =
+  | propose(Cab)
+  | withdraw(Cab)
+  | ask
+  | retry
+  | restart
+  | receive(PacketId)
+  | take_over
 
 pub type Agreement {
   pub readonly nodes: List<Node>,
@@ -180,6 +187,7 @@ fn react(
       proof a_majority_is_enough(past, node, packet.from, packet.message)
       node.receive(packet.from, packet.message)
     }
+    :take_over => node.take_over()
   }
 }
 

@@ -73,6 +73,7 @@ fn Agreement.random_input(self, edit rng: Rng) -> Input {
     2 => :restart
     3 => :ask
     4 | 5 => :withdraw("cab-{rng.below(3)}")
+    6 => :take_over
     else => :receive(rng.between(oldest, @packets.size - 1))
   }
 }

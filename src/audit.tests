@@ -7,6 +7,7 @@ import ./simulator { Answer, Note, Question, RideId, RideState }
 pub type Audit {
   ride_id: RideId,
   ride: Ride,
+  node_count: Int,
   majority: Int,
   offered: Set<Cab> = Set(),
   offered_at: List<Duration> = [],
@@ -18,6 +19,7 @@ pub type Audit {
   stopped: Set<NodeId> = Set(),          // A withdrawal has stopped these nodes' ballots.
   asking_for: Map<NodeId, Cab> = Map(),  // What each node's ballot in progress has asked for.
   proposed_since_retry: Set<NodeId> = Set(),
+  takeovers: Map<NodeId, Int> = Map(),  // These are since each node last proposed or crashed.
   // The first majority of promises to reach each ballot's proposer.
   promises: Map<Ballot, Map<NodeId, Proposal?>> = Map(),
   cabs: Map<Ballot, Cab> = Map(),
@@ -27,8 +29,8 @@ pub type Audit {
   questions: List<Question> = [],
 }
 
-pub fn Audit.new(ride_id: RideId, ride: Ride, majority: Int) -> Audit {
-  Audit { ride_id, ride, majority }
+pub fn Audit.new(ride_id: RideId, ride: Ride, node_count: Int) -> Audit {
+  Audit { ride_id, ride, node_count, majority: node_count / 2 + 1 }
 }
 
 pub fn Audit.see(edit self, note: Note, now: Duration) {
@@ -84,9 +86,8 @@ fn Audit.see_action(edit self, action: Action, now: Duration) {
       @offered.add(cab)
       @offered_at.push(now)
       @withdrawn.swap_remove((node, cab))
-      @stopped.swap_remove(node)
-      if @proposed_since_retry.add(node) { @asking_for.swap_remove(node) }
       @want(node, cab, now)
+      @propose(node)
     }
     :withdraw(node, ride, cab) if ride == @ride and not @confirmed.has(node) => @withdraw(node, cab)
     :ask(node, ride) if ride == @ride => {
@@ -94,11 +95,18 @@ fn Audit.see_action(edit self, action: Action, now: Duration) {
       if @confirmed.get(node) is some(cab) { @answer(node, :given(cab, now)) }
     }
     :crash(node) => {
+      @takeovers.swap_remove(node)
       @asking_for.swap_remove(node)
       @answer(node, :crashed(now))
     }
     else => {}
   }
+}
+
+fn Audit.propose(edit self, node: NodeId) {
+  @stopped.swap_remove(node)
+  @takeovers.swap_remove(node)
+  if @proposed_since_retry.add(node) { @asking_for.swap_remove(node) }
 }
 
 fn Audit.want(edit self, node: NodeId, cab: Cab, now: Duration) {
@@ -122,7 +130,10 @@ fn Audit.withdraw(edit self, node: NodeId, cab: Cab) {
 }
 
 fn Audit.hear_of(edit self, node: NodeId, cab: Cab, now: Duration) {
-  if not @wanted.has(node) and not @withdrawn.has((node, cab)) { @want(node, cab, now) }
+  if @wanted.has(node) or @withdrawn.has((node, cab)) { return }
+  @want(node, cab, now)
+  @takeovers.increment(node)
+  if @takeovers[node] > @node_count and not @proposed_since_retry.has(node) { @propose(node) }
 }
 
 fn Audit.answer(edit self, node: NodeId, answer: Answer) {

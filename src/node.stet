@@ -61,6 +61,7 @@ pub type Node {
   // The highest round that a refusal has named, which the next ballot has to beat.
   pub readonly rival_round: Int = 0,
   is_asked: Bool = false,
+  takeovers: Int = 0,  // How many cabs it has taken over since it last proposed one.
 }
   claim @saved.confirmed is none or @phase is :idle
   claim @saved.wanted is not none or @phase is :idle | :paused
@@ -107,6 +108,7 @@ pub fn Node.propose(edit self, cab: Cab) -> Outgoing? {
   if @saved.confirmed is not none { return none }
   @saved.withdrawn.swap_remove(cab)
   @saved.wanted = cab
+  @takeovers = 0
   if edit @phase is :preparing(promises) { promises.wanted = cab }
   if not @saved.has_proposed_since_retry {
     @saved.has_proposed_since_retry = true
@@ -118,6 +120,17 @@ pub fn Node.propose(edit self, cab: Cab) -> Outgoing? {
   }
 
   Outgoing { to: :everyone, message: :prepare(@latest_ballot(), cab) }
+}
+
+// Call this when a message has given a cab to a node that had none. The node usually leaves it for
+// its next retry, so that the cab's proposer can finish. But cabs that keep being replaced may all
+// miss their retries, so now and then it proposes one at once. That's seldom enough that some cabs
+// are left alone by every node.
+pub fn Node.take_over(edit self) -> Outgoing? {
+  cab = try @saved.wanted
+  @takeovers += 1
+  if @takeovers <= @node_count or @saved.has_proposed_since_retry { return none }
+  @propose(cab)
 }
 
 fn Node.latest_ballot(self) -> Ballot { Ballot { round: @saved.last_round, proposer: @id } }

@@ -281,3 +281,17 @@ test "a ballot that asked for a withdrawn cab never asks for another" {
   expect node.receive(0, :promise(red.ballot, none)) is none
   expect node.retry() == to_all(:prepare(ballot(2, 0), "blue"))
 }
+
+test "among three nodes, every fourth cab in a row that's taken over is proposed at once" {
+  var node = Node(0, 3, Saved {}), proposed = List<Int>()
+  retries = each(false, true)
+  for number in 1..=12 {
+    _ = node.receive(2, :prepare(ballot(1, 2), "cab-{number}"))
+    if node.take_over() is not none { proposed.push(number) }
+    node.withdraw("cab-{number}")
+    if retries { expect node.retry() is none }
+  }
+
+  // There's still only one such ballot between two retries.
+  expect proposed == if retries { [4, 8, 12] } else { [4] }
+}

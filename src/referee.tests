@@ -188,6 +188,9 @@ fn Referee.check_arrival(
     expect fate is :receiver_down
   } else {
     expect fate is :delivered
+    had_cab = @rides.value_at(ride).nodes[to].saved.wanted is not none
     @step(ride, to, :receive(id))
+    has_cab = @rides.value_at(ride).nodes[to].saved.wanted is not none
+    if has_cab and not had_cab { @step(ride, to, :take_over) }
   }
 }

@@ -281,7 +281,14 @@ fn Simulation.deliver(edit self, ride_id: RideId, packet_id: PacketId, to: NodeI
   packet = @rides.value_at(ride_id).agreement.packets[packet_id]
   fate = fate_on_arrival(@network.connects(packet.from, to), @is_up[to])
   @notes.push(:carried(ride_id, packet_id, packet, to, fate))
-  if fate is :delivered { @step(ride_id, to, :receive(packet_id)) }
+  if fate is not :delivered { return }
+  had_cab = @wants_cab(ride_id, to)
+  @step(ride_id, to, :receive(packet_id))
+  if not had_cab and @wants_cab(ride_id, to) { @step(ride_id, to, :take_over) }
+}
+
+fn Simulation.wants_cab(self, ride_id: RideId, node: NodeId) -> Bool {
+  @rides.value_at(ride_id).agreement.nodes[node].saved.wanted is not none
 }
 
 table fate_on_arrival(is_connected: Bool, is_up: Bool) -> Fate {

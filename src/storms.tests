@@ -170,11 +170,10 @@ fn Storm.with_withdrawals(self, edit rng: Rng) -> Storm {
 fn check_storm(seed: Int, has_withdrawals: Bool = false) {
   var rng = random.new(seed)
   node_count = rng.between(1, 7)
-  majority = node_count / 2 + 1
   var weather = storm(node_count, edit rng)
   if has_withdrawals { weather = weather.with_withdrawals(edit rng) }
   var run = Simulation(parse(weather.text), seed)
-  var audits = List.filled_by(rides.size, id => Audit(id, rides[id], majority))
+  var audits = List.filled_by(rides.size, id => Audit(id, rides[id], node_count))
   var referee = Referee(run.scenario)
   while run.advance() {
     referee.check_step(run)
