@@ -295,3 +295,15 @@ test "a ride whose cabs keep being replaced gets one within two minutes of a lon
     expect run(scenario, seed).rides["zoo"].confirmed_at() is some(at) and at <= 1h + 2m
   }
 }
+
+test "a majority that has withdrawn a confirmed cab still answers with it" {
+  ride = run_three("""
+    at 0s propose a zoo red
+    at 35ms withdraw b zoo red
+    at 35ms withdraw c zoo red
+    at 45ms split a | b c
+    at 1s ask b zoo
+    """).rides["zoo"]
+  expect ride.confirmed_at() == 40ms
+  expect ride.questions[0].answer is :given("red", _)
+}
