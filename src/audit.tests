@@ -67,16 +67,24 @@ pub fn Audit.check_outcome(self, ride: RideState) {
 }
 
 // These nodes could talk from `calm_at` on. Each that hears of the ride has to learn its cab in
-// time, and once any of them has heard of it, so does each that was asked.
+// time. So does each that was asked, once any of them has heard of it or any node has confirmed it.
 pub fn Audit.check_progress(self, steady: [NodeId], calm_at: Duration, time_allowed: Duration) {
+  if @confirmed_at.values().min() is some(first) {
+    @check_answers(steady, max(first, calm_at), time_allowed)
+  }
+
   for id in steady {
     heard_at = @heard_at.get(id) else continue
     deadline = max(heard_at, calm_at) + time_allowed
     expect @confirmed_at.get(id) is some(at) and at < deadline
-    for question in @questions.filter(asked => steady.has(asked.node)) {
-      due = max(deadline, question.asked_at + time_allowed)
-      expect question.answer is :given(_, at) | :crashed(at) and at < due
-    }
+    @check_answers(steady, max(heard_at, calm_at), time_allowed)
+  }
+}
+
+fn Audit.check_answers(self, steady: [NodeId], start: Duration, time_allowed: Duration) {
+  for question in @questions.filter(asked => steady.has(asked.node)) {
+    due = max(start, question.asked_at) + time_allowed
+    expect question.answer is :given(_, at) | :crashed(at) and at < due
   }
 }
 

@@ -103,3 +103,59 @@ test "after any outage, a steady majority answers while it only hears of one cab
   set_time_limit(120s)
   for seed in 0..300 { check_replacements(:outsider, seed) }
 }
+
+// A bare majority accepts red, and its proposer is cut off as it confirms it. Every other node
+// withdraws it, so the steady nodes may have just one acceptance among them.
+fn outage_after_confirmation(edit rng: Rng) -> Outage {
+  var names = List.filled_by(rng.between(2, 6), id => "n{id}")
+  majority = (names.size + 1) / 2 + 1
+  retries = rng.between(10, 30)
+  var text = "nodes first {names.join(" ")}\nat 0s delay 10ms\n"
+  rng.shuffle(edit names)
+  text.add("""
+    at 0s split first {names[..majority - 1].join(" ")} | {names[majority - 1..].join(" ")}
+    at 0s propose first zoo red
+    at 45ms split first | {names.join(" | ")}
+    at 45ms delay 25ms 100ms
+
+    """)
+  for name in names {
+    text.add("at {[0s, 15ms, 35ms, 2s][rng.below(4)]} withdraw {name} zoo red\n")
+    if rng.chance(0.3) { text.add("at 1s crash {name}\nat 1s restart {name}\n") }
+  }
+
+  rng.shuffle(edit names)
+  others = names.split_off(majority) + ["first"]
+  calm_at = 100ms * retries * retries / 2
+  Outage { text, steady: names, others, calm_at, delay: 100ms, longest_wait: 200ms * (retries + 1) }
+}
+
+fn check_question(has_brief_cabs: Bool, seed: Int) {
+  var rng = random.new(seed)
+  outage = outage_after_confirmation(edit rng)
+  asked = outage.steady[rng.below(outage.steady.size)]
+  end = outage.calm_at + outage.longest_wait * 5
+  var lines = """
+    at {outage.calm_at} split {outage.steady.join(" ")} | {outage.others.join(" ")}
+    at {[1.5s, outage.calm_at][rng.below(2)]} ask {asked} zoo
+
+    """
+
+  // None of these cabs stays for long enough to win.
+  source = [Source.one_node, Source.any_node][rng.below(2)]
+  brief_cabs = outage.replace_cabs(source, 45ms, [0s, 45ms][rng.below(2)], end, edit rng)
+  lines.add(if has_brief_cabs { "{brief_cabs}at 1s propose first zoo cab-0" } else { "end {end}" })
+
+  ride = outage.play(lines, seed)
+  expect ride.confirmed_at() == 40ms
+  expect ride.questions[0].answer is :given("red", _)
+}
+
+test "an ask in any steady majority gets a confirmed cab, though all have withdrawn it" {
+  for seed in 0..300 { check_question(false, seed) }
+}
+
+test "an ask gets a confirmed cab even while withdrawals come faster than a ballot" {
+  set_time_limit(120s)
+  for seed in 0..300 { check_question(true, seed) }
+}
