@@ -22,8 +22,7 @@ pub spec fn History.backs_message(self, from: NodeId, message: Message) -> Bool 
 spec fn History.backs_phase(self, phase: Phase) -> Bool {
   match phase {
     :idle | :paused => true
-    :preparing(promises) => @offered.has(promises.wanted)
-      and @has_report(promises.highest)
+    :preparing(promises) => @has_report(promises.highest)
       and every id in promises.from { @vouches(id, promises.ballot, promises.highest) }
     :accepting(acceptances) => @offered.has(acceptances.proposal.cab)
       and acceptances.from.all_distinct(id => id)
@@ -138,7 +137,10 @@ pub proof fn a_majority_is_enough(history: History, node: Node, from: NodeId, me
   require history.is_sound(), history.backs_node(node), history.backs_message(from, message)
   claim if node.phase is :preparing(promises) and message is :promise(ballot, accepted) {
     if ballot == promises.ballot and completes_majority(promises.from, from, node.node_count) {
-      history.is_safe(ballot, higher(promises.highest, accepted)?.cab else promises.wanted)
+      every cab: Cab {
+        highest = higher(promises.highest, accepted)
+        if highest is none or highest?.cab == cab { history.is_safe(ballot, cab) }
+      }
     }
   }
 
@@ -149,8 +151,11 @@ pub proof fn a_majority_is_enough(history: History, node: Node, from: NodeId, me
   if node.phase is :preparing(promises) and message is :promise(ballot, accepted) {
     if ballot == promises.ballot and completes_majority(promises.from, from, node.node_count) {
       highest = higher(promises.highest, accepted)
-      cab = highest?.cab else promises.wanted
-      carrying_forward_is_safe(history, promises.from + [from], ballot, highest, cab)
+      prove every cab: Cab {
+        if highest is none or highest?.cab == cab { history.is_safe(ballot, cab) }
+      } by {
+        carrying_forward_is_safe(history, promises.from + [from], ballot, highest, cab)
+      }
     }
   }
 

@@ -23,7 +23,6 @@ pub data Saved {
 // The promises collected for a ballot, and the highest accepted proposal that they reported.
 pub type Promises {
   pub readonly ballot: Ballot,
-  pub readonly wanted: Cab,
   pub readonly from: List<NodeId> = [],
   pub readonly highest: Proposal? = none,
   pub readonly reports: ProofOnly<List<Proposal>> = proof_only([]),
@@ -65,9 +64,8 @@ pub type Node {
 }
   claim @saved.confirmed is none or @phase is :idle
   claim @saved.wanted is not none or @phase is :idle | :paused
-  // It never wants a cab that it has withdrawn, and only collects promises for the one it wants.
+  // It never wants a cab that it has withdrawn.
   claim if @saved.wanted is some(cab) { not @saved.withdrawn.has(cab) }
-  claim if @phase is :preparing(promises) { @saved.wanted == promises.wanted }
   claim every method { @rival_round >= old @rival_round }
 
 // Starts a node from what it saved, which is `Saved {}` the first time.
@@ -87,10 +85,9 @@ pub fn Node.propose(edit self, cab: Cab) -> Outgoing? {
   } else if old @saved.has_proposed_since_retry {
     result == Outgoing { to: :everyone, message: :prepare(old @latest_ballot(), cab) }
       and @saved == Saved { ..(old @saved), wanted: cab, withdrawn: @saved.withdrawn }
-      and only_changes_cab(old @phase, @phase, cab)
+      and goes_on(old @phase, @phase)
   } else {
     @phase is :preparing(promises)
-      and promises.wanted == cab
       and promises.from.is_empty()
       and promises.reports.is_empty()
       and @saved.wanted == cab
@@ -109,15 +106,12 @@ pub fn Node.propose(edit self, cab: Cab) -> Outgoing? {
   @saved.withdrawn.swap_remove(cab)
   @saved.wanted = cab
   @takeovers = 0
-  if edit @phase is :preparing(promises) { promises.wanted = cab }
   if not @saved.has_proposed_since_retry {
     @saved.has_proposed_since_retry = true
     return @start_ballot(cab)
   }
 
-  if @phase is :paused {
-    @phase = :preparing(Promises { ballot: @latest_ballot(), wanted: cab })
-  }
+  if @phase is :paused { @phase = :preparing(Promises { ballot: @latest_ballot() }) }
 
   Outgoing { to: :everyone, message: :prepare(@latest_ballot(), cab) }
 }
@@ -135,21 +129,10 @@ pub fn Node.take_over(edit self) -> Outgoing? {
 
 fn Node.latest_ballot(self) -> Ballot { Ballot { round: @saved.last_round, proposer: @id } }
 
-// The ballot in progress goes on, and is for the new cab unless it has already asked for one.
-spec fn only_changes_cab(was: Phase, now: Phase, cab: Cab) -> Bool {
-  if was is :paused {
-    return now is :preparing(fresh)
-      and fresh.wanted == cab
-      and fresh.from.is_empty()
-      and fresh.reports.is_empty()
-  }
-
-  :preparing(before) = was else return identical(now, was)
-  now is :preparing(after)
-    and after.wanted == cab
-    and after.ballot == before.ballot
-    and after.from == before.from
-    and after.reports == before.reports
+// The ballot in progress goes on, and one that was paused collects its promises afresh.
+spec fn goes_on(was: Phase, now: Phase) -> Bool {
+  if was is not :paused { return identical(now, was) }
+  now is :preparing(fresh) and fresh.from.is_empty() and fresh.reports.is_empty()
 }
 
 fn Node.start_ballot(edit self, cab: Cab) -> Outgoing {
@@ -157,7 +140,7 @@ fn Node.start_ballot(edit self, cab: Cab) -> Outgoing {
 
   @saved.last_round = max(max(@saved.last_round, @saved.acceptor.promised.round), @rival_round) + 1
   ballot = @latest_ballot()
-  @phase = :preparing(Promises { ballot, wanted: cab })
+  @phase = :preparing(Promises { ballot })
   Outgoing { to: :everyone, message: :prepare(ballot, cab) }
 }
 
@@ -235,7 +218,6 @@ pub fn Node.retry(edit self) -> Outgoing? {
   claim @saved.wanted == old @saved.wanted
   claim if @saved.confirmed is none and @saved.wanted is some(cab) {
     @phase is :preparing(promises)
-      and promises.wanted == cab
       and promises.from.is_empty()
       and promises.reports.is_empty()
       and result?.message == :prepare(promises.ballot, cab)
@@ -254,7 +236,7 @@ pub fn Node.retry(edit self) -> Outgoing? {
 }
 
 // True if this is the cab of the highest ballot that was reported, or `wanted` if none was.
-pub spec fn is_carried_forward(cab: Cab, reports: [Proposal], wanted: Cab) -> Bool {
+pub spec fn is_carried_forward(cab: Cab, reports: [Proposal], wanted: Cab?) -> Bool {
   if reports.is_empty() { return cab == wanted }
   any highest in reports {
     highest.cab == cab and every other in reports { not highest.ballot.is_older(other.ballot) }
@@ -307,7 +289,6 @@ pub fn Node.receive(edit self, from: NodeId, message: Message) -> Outgoing? {
   claim if @phase is :preparing(now) {
     old @phase is :preparing(was)
       and now.ballot == was.ballot
-      and now.wanted == was.wanted
       and if message is :promise(ballot, accepted)
           and ballot == was.ballot
           and not was.from.has(from) {
@@ -325,7 +306,7 @@ pub fn Node.receive(edit self, from: NodeId, message: Message) -> Outgoing? {
       and proposal.ballot == ballot
       and ballot == promises.ballot
       and completes_majority(promises.from, from, @node_count)
-      and is_carried_forward(proposal.cab, with_report(promises.reports, accepted), promises.wanted)
+      and is_carried_forward(proposal.cab, with_report(promises.reports, accepted), @saved.wanted)
   }
 
   // A node that ignored everything would be safe too, so the rest say that it does its part.
@@ -419,7 +400,7 @@ fn Node.count_promise(edit self, from: NodeId, ballot: Ballot, accepted: Proposa
   promises.add(from, accepted)
   if not is_majority(promises.from.size, @node_count) { return none }
 
-  proposal = Proposal { ballot, cab: promises.highest?.cab else promises.wanted }
+  proposal = Proposal { ballot, cab: try (promises.highest?.cab else @saved.wanted) }
   @phase = :accepting(Acceptances { proposal, from: [] })
   Outgoing { to: :everyone, message: :accept(proposal) }
 }
