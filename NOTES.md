@@ -29,6 +29,8 @@
 11. A withdrawal touches no other ride, and a node that wants a different cab goes on trying for it.
 12. A scenario with no `withdraw` gives exactly the run that it gave before there were withdrawals,
     with every seed.
+13. Once any node has confirmed a cab, an `ask` in a steady majority gets it, whoever has withdrawn
+    it. An `ask` never lets a withdrawn cab win if no node had accepted it.
 
 ## Other rules
 - Rides are independent, so one cab may win several.
@@ -48,6 +50,12 @@
   doesn't go back to one that it was told to propose earlier.
 - Withdrawing the cab that a node wants stops its ballot, unless that has already asked for another
   cab, which the node hasn't withdrawn. Then the ballot goes on, and the node takes that cab over.
+- A node has a question to answer if it was asked, or if it had accepted a cab when another node's
+  inquiry reached it. That lasts until it knows the cab or crashes, even if the other node crashes.
+- A node with a question and no cab retries with a ballot if it has accepted a cab, and otherwise
+  inquires again. That ballot offers no cab, and only asks for one that its promises report.
+- A withdrawal doesn't stop the ballot of a node with a question, unless that has asked for a cab
+  other than the one that the node last accepted.
 - Withdrawing any other cab leaves the node's ballot alone, even one that has asked for that cab.
 - A withdrawal calls back no message, and undoes no acceptance or confirmation.
 - Between two of a node's retries for a ride, only the first `propose` starts a ballot. A later one

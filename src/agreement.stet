@@ -115,7 +115,7 @@ pub fn Agreement.step(edit self, id: NodeId, input: Input) -> PacketId? {
   }
 
   // A node never offers others a cab that it has withdrawn, and is never the first to ask for it.
-  claim if message_of(@packets, result) is some(:prepare(_, cab)) {
+  claim if message_of(@packets, result) is some(:prepare(_, some(cab))) {
     not @nodes[id].saved.withdrawn.has(cab)
   }
 

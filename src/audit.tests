@@ -18,6 +18,11 @@ pub type Audit {
   withdrawn: Set<(NodeId, Cab)> = Set(),
   stopped: Set<NodeId> = Set(),          // A withdrawal has stopped these nodes' ballots.
   asking_for: Map<NodeId, Cab> = Map(),  // What each node's ballot in progress has asked for.
+  // These nodes have a question to answer, for themselves or for another.
+  asked: Set<NodeId> = Set(),
+  promised: Map<NodeId, Ballot> = Map(),  // The newest ballot to send each node a request.
+  accepted: Map<NodeId, Cab> = Map(),     // The last cab that each node accepted.
+  ever_accepted: Set<Cab> = Set(),
   proposed_since_retry: Set<NodeId> = Set(),
   takeovers: Map<NodeId, Int> = Map(),  // These are since each node last proposed or crashed.
   // The first majority of promises to reach each ballot's proposer.
@@ -43,7 +48,9 @@ pub fn Audit.see(edit self, note: Note, now: Duration) {
     :retried(ride_id, node) | :idled(ride_id, node) if ride_id == @ride_id => {
       @proposed_since_retry.swap_remove(node)
       @asking_for.swap_remove(node)
-      if @wanted.has(node) { @stopped.swap_remove(node) }
+      if @wanted.has(node) or (@asked.has(node) and @accepted.has(node)) {
+        @stopped.swap_remove(node)
+      }
     }
     :learned(ride_id, node, cab) if ride_id == @ride_id => @check_confirmation(node, cab, now)
     else => {}
@@ -99,10 +106,12 @@ fn Audit.see_action(edit self, action: Action, now: Duration) {
     }
     :withdraw(node, ride, cab) if ride == @ride and not @confirmed.has(node) => @withdraw(node, cab)
     :ask(node, ride) if ride == @ride => {
+      @asked.add(node)
       @questions.push(Question { node, asked_at: now })
       if @confirmed.get(node) is some(cab) { @answer(node, :given(cab, now)) }
     }
     :crash(node) => {
+      @asked.swap_remove(node)
       @takeovers.swap_remove(node)
       @asking_for.swap_remove(node)
       @answer(node, :crashed(now))
@@ -132,6 +141,10 @@ fn Audit.withdraw(edit self, node: NodeId, cab: Cab) {
 
   @wanted.swap_remove(node)
   @heard_at.swap_remove(node)
+
+  // A question keeps the ballot going, unless it's asking for a cab that the node hasn't accepted.
+  request = @asking_for.get(node)
+  if @asked.has(node) and (request is none or request == @accepted.get(node)) { return }
   @asking_for.swap_remove(node)
   @promises.retain((ballot, _) => ballot.proposer != node)
   @stopped.add(node)
@@ -151,8 +164,9 @@ fn Audit.answer(edit self, node: NodeId, answer: Answer) {
 }
 
 fn Audit.see_arrival(edit self, from: NodeId, to: NodeId, message: Message, now: Duration) {
+  @see_vote(to, message)
   match message {
-    :prepare(_, cab) | :accept(Proposal { cab, .. }) => @hear_of(to, cab, now)
+    :prepare(_, some(cab)) | :accept(Proposal { cab, .. }) => @hear_of(to, cab, now)
     :confirmed(cab) => {
       @stopped.swap_remove(to)
       @want(to, cab, now)
@@ -167,7 +181,20 @@ fn Audit.see_arrival(edit self, from: NodeId, to: NodeId, message: Message, now:
       @hear_of(to, proposal.cab, now)
       @acceptors.get_or_insert(proposal, Set()).add(from)
     }
-    :refused(_) | :inquire => {}
+    :inquire => if @accepted.has(to) { @asked.add(to) }
+    :prepare(_, none) | :refused(_) => {}
+  }
+}
+
+fn Audit.see_vote(edit self, node: NodeId, message: Message) {
+  if message is :prepare(ballot, _) | :accept(Proposal { ballot, .. }) {
+    if @promised.get(node) is some(promised) and ballot.is_older(promised) { return }
+    @promised[node] = ballot
+  }
+
+  if message is :accept(proposal) {
+    @accepted[node] = proposal.cab
+    @ever_accepted.add(proposal.cab)
   }
 }
 
@@ -180,6 +207,9 @@ fn Audit.check_request(edit self, proposal: Proposal) {
     highest = reports.max_by(report => (report.ballot.round, report.ballot.proposer))
     @cabs[proposal.ballot] = highest?.cab else @wanted[proposal.ballot.proposer]
     @asking_for[proposal.ballot.proposer] = proposal.cab
+    if @withdrawn.has((proposal.ballot.proposer, proposal.cab)) {
+      expect @ever_accepted.has(proposal.cab)
+    }
   }
 
   expect proposal.cab == @cabs[proposal.ballot]

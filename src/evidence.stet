@@ -10,7 +10,7 @@ spec fn History.has_report(self, report: Proposal?) -> Bool {
 
 pub spec fn History.backs_message(self, from: NodeId, message: Message) -> Bool {
   match message {
-    :prepare(_, wanted) => @offered.has(wanted)
+    :prepare(_, wanted) => wanted is not some(cab) or @offered.has(cab)
     :promise(ballot, accepted) => @vouches(from, ballot, accepted) and @has_report(accepted)
     :accept(proposal) => @proposals.has(proposal)
     :accepted(proposal) => @voted(from, proposal)

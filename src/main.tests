@@ -661,3 +661,25 @@ test "a trace shows a withdrawal, and no retry after it" with scenarios {
     expect run_command("--trace", input: input) == CommandResult { exit_code: 1, stdout }
   })
 }
+
+test "an ask doesn't bring back a withdrawn cab that no node accepted" with scenarios {
+  input = """
+    nodes a b c
+    at 0s delay 10ms
+    at 0s propose a zoo red
+    at 15ms withdraw a zoo red
+    at 15ms withdraw b zoo red
+    at 15ms withdraw c zoo red
+    at 1s ask b zoo
+    """
+  stdout = """
+    ride  cab  confirmed at   known to
+    zoo   -    still waiting
+
+    asked b about zoo at 1.000s: no answer
+
+    """
+  with_tool(() => {
+    expect run_command("", input: input) == CommandResult { exit_code: 1, stdout }
+  })
+}

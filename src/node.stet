@@ -48,7 +48,7 @@ pub data Acceptances { proposal: Proposal, from: List<NodeId> }
 pub type Phase =
   | idle
   | preparing(Promises)
-  // The latest ballot's cab was withdrawn before it was asked for, so the ballot may have another.
+  // The latest ballot was left with no cab before it asked for one, so it may have another.
   | paused
   | accepting(Acceptances)
 
@@ -59,11 +59,12 @@ pub type Node {
   pub readonly phase: Phase = :idle,
   // The highest round that a refusal has named, which the next ballot has to beat.
   pub readonly rival_round: Int = 0,
+  // It was asked for the ride's cab, or it had accepted a cab when another node inquired.
   is_asked: Bool = false,
   takeovers: Int = 0,  // How many cabs it has taken over since it last proposed one.
 }
   claim @saved.confirmed is none or @phase is :idle
-  claim @saved.wanted is not none or @phase is :idle | :paused
+  claim @saved.wanted is not none or @is_asked or @phase is :idle | :paused
   // It never wants a cab that it has withdrawn.
   claim if @saved.wanted is some(cab) { not @saved.withdrawn.has(cab) }
   claim every method { @rival_round >= old @rival_round }
@@ -108,7 +109,7 @@ pub fn Node.propose(edit self, cab: Cab) -> Outgoing? {
   @takeovers = 0
   if not @saved.has_proposed_since_retry {
     @saved.has_proposed_since_retry = true
-    return @start_ballot(cab)
+    return @start_ballot()
   }
 
   if @phase is :paused { @phase = :preparing(Promises { ballot: @latest_ballot() }) }
@@ -135,13 +136,13 @@ spec fn goes_on(was: Phase, now: Phase) -> Bool {
   now is :preparing(fresh) and fresh.from.is_empty() and fresh.reports.is_empty()
 }
 
-fn Node.start_ballot(edit self, cab: Cab) -> Outgoing {
-  proved require @saved.confirmed is none and @saved.wanted == cab
+fn Node.start_ballot(edit self) -> Outgoing {
+  proved require @is_waiting()
 
   @saved.last_round = max(max(@saved.last_round, @saved.acceptor.promised.round), @rival_round) + 1
   ballot = @latest_ballot()
   @phase = :preparing(Promises { ballot })
-  Outgoing { to: :everyone, message: :prepare(ballot, cab) }
+  Outgoing { to: :everyone, message: :prepare(ballot, @saved.wanted) }
 }
 
 // Stops trying for this cab. It may still win if it was already accepted, since a proposer has to
@@ -156,10 +157,13 @@ pub fn Node.withdraw(edit self, cab: Cab) {
     @saved.wanted == old @saved.wanted and identical(@phase, old @phase)
   }
 
-  // One that wanted this cab stops at once, unless its ballot is asking for one that's on offer.
+  // One that wanted this cab stops at once, unless its ballot is asking for one that's on offer, or
+  // may answer a question.
   claim if old @saved.wanted == cab and @saved.confirmed is none {
     if old @phase is :accepting(votes) and not @saved.withdrawn.has(votes.proposal.cab) {
       @saved.wanted == votes.proposal.cab and identical(@phase, old @phase)
+    } else if old @ballot_may_answer() {
+      @saved.wanted is none and identical(@phase, old @phase)
     } else {
       @saved.wanted is none and @phase is :idle | :paused
     }
@@ -174,7 +178,20 @@ pub fn Node.withdraw(edit self, cab: Cab) {
     @saved.wanted = votes.proposal.cab
   } else {
     @saved.wanted = none
+    if @ballot_may_answer() { return }
     @phase = if @phase is :preparing(_) | :paused { :paused } else { :idle }
+  }
+}
+
+// True if a question needs the ballot in progress, which may find a cab that was confirmed
+// elsewhere. If withdrawals stopped it, ones that kept coming could leave the question unanswered.
+fn Node.ballot_may_answer(self) -> Bool {
+  claim if result { @is_asked }
+
+  @is_asked and match @phase {
+    :preparing(_) => true
+    :accepting(votes) => @saved.acceptor.accepted?.cab == votes.proposal.cab
+    :idle | :paused => false
   }
 }
 
@@ -205,7 +222,8 @@ pub fn Node.patience(self, first_wait: Duration) -> Duration { first_wait * (@sa
 pub fn Node.retry(edit self) -> Outgoing? {
   // A node never gives up on a ride, and its next ballot beats any that it has used, promised or
   // been refused for.
-  claim if old @saved.confirmed is none and old @saved.wanted is not none {
+  claim if old @is_waiting()
+      and (old @saved.wanted is not none or old @saved.acceptor.accepted is not none) {
     result is some(sent)
       and sent.to is :everyone
       and sent.message is :prepare(ballot, _)
@@ -216,11 +234,11 @@ pub fn Node.retry(edit self) -> Outgoing? {
 
   // A retry starts afresh, for the cab that the node already wanted.
   claim @saved.wanted == old @saved.wanted
-  claim if @saved.confirmed is none and @saved.wanted is some(cab) {
+  claim if result?.message is some(:prepare(_, _)) {
     @phase is :preparing(promises)
       and promises.from.is_empty()
       and promises.reports.is_empty()
-      and result?.message == :prepare(promises.ballot, cab)
+      and result?.message == :prepare(promises.ballot, @saved.wanted)
   }
 
   // It counts even if the node has no cab just now, so that its next one can start a ballot.
@@ -232,7 +250,11 @@ pub fn Node.retry(edit self) -> Outgoing? {
   @saved.retries += 1
   @saved.has_proposed_since_retry = false
   if not @is_waiting() { return none }
-  if @saved.wanted is some(cab) { @start_ballot(cab) } else { @ask() }
+  if @saved.wanted is none and @saved.acceptor.accepted is none { return @ask() }
+
+  // A cab that it accepted may be confirmed at a node that's out of reach. So even with no cab on
+  // offer, it takes a ballot to answer a question.
+  @start_ballot()
 }
 
 // True if this is the cab of the highest ballot that was reported, or `wanted` if none was.
@@ -322,6 +344,11 @@ pub fn Node.receive(edit self, from: NodeId, message: Message) -> Outgoing? {
     @is_waiting() or @saved.confirmed is not none
   }
 
+  // Any majority has a node that accepted a confirmed cab, so such a node takes up a question.
+  claim if message is :inquire and @saved.acceptor.accepted is not none {
+    @is_waiting() or @saved.confirmed is not none
+  }
+
   claim if message is :confirmed(_) { @saved.confirmed is not none }
   claim if message is :refused(promised) and @is_waiting() { @rival_round >= promised.round }
 
@@ -335,12 +362,16 @@ pub fn Node.receive(edit self, from: NodeId, message: Message) -> Outgoing? {
     result is some(sent) and sent.message is :accept(_)
   }
 
-  // The promise that completes a majority leads to a request, and the acceptance that completes one
-  // confirms the cab. Everyone is told of both.
-  claim if old @phase is :preparing(promises) and message is :promise(ballot, _) {
+  // The promise that completes a majority leads to a request, if a cab was reported or is wanted.
+  // The acceptance that completes one confirms the cab. Everyone is told of both.
+  claim if old @phase is :preparing(promises) and message is :promise(ballot, accepted) {
     if ballot == promises.ballot and completes_majority(promises.from, from, @node_count) {
-      @phase is :accepting(now)
-        and result == Outgoing { to: :everyone, message: :accept(now.proposal) }
+      if with_report(promises.reports, accepted).is_empty() and @saved.wanted is none {
+        @phase is :paused and result is none
+      } else {
+        @phase is :accepting(now)
+          and result == Outgoing { to: :everyone, message: :accept(now.proposal) }
+      }
     }
   }
 
@@ -362,7 +393,7 @@ pub fn Node.receive(edit self, from: NodeId, message: Message) -> Outgoing? {
 
   match message {
     :prepare(ballot, wanted) => {
-      @hear_of(wanted)
+      if wanted is some(cab) { @hear_of(cab) }
       Outgoing { to: :one(from), message: @saved.acceptor.prepare(ballot) }
     }
     :promise(ballot, accepted) => {
@@ -385,7 +416,10 @@ pub fn Node.receive(edit self, from: NodeId, message: Message) -> Outgoing? {
       @confirm(cab)
       none
     }
-    :inquire => none
+    :inquire => {
+      if @saved.acceptor.accepted is not none { @is_asked = true }
+      none
+    }
   }
 }
 
@@ -400,7 +434,13 @@ fn Node.count_promise(edit self, from: NodeId, ballot: Ballot, accepted: Proposa
   promises.add(from, accepted)
   if not is_majority(promises.from.size, @node_count) { return none }
 
-  proposal = Proposal { ballot, cab: try (promises.highest?.cab else @saved.wanted) }
+  choice = promises.highest?.cab else @saved.wanted
+  cab = choice else {
+    @phase = :paused
+    return none
+  }
+
+  proposal = Proposal { ballot, cab }
   @phase = :accepting(Acceptances { proposal, from: [] })
   Outgoing { to: :everyone, message: :accept(proposal) }
 }

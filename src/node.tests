@@ -295,3 +295,26 @@ test "among three nodes, every fourth cab in a row that's taken over is proposed
   // There's still only one such ballot between two retries.
   expect proposed == if retries { [4, 8, 12] } else { [4] }
 }
+
+test "a question makes a node that accepted a withdrawn cab start a ballot, but not offer the cab" {
+  var node = Node(0, 3, Saved {})
+  red = proposal(1, 1, "red")
+  node.withdraw("red")
+  _ = node.receive(1, :accept(red))
+  expect node.retry() is none
+  _ = if each(false, true) { node.ask() } else { node.receive(2, :inquire) }
+  expect node.retry() == to_all(:prepare(ballot(2, 0), none))
+  expect node.receive(0, :promise(ballot(2, 0), red)) is none
+  expect node.receive(2, :promise(ballot(2, 0), none)) == to_all(:accept(proposal(2, 0, "red")))
+}
+
+test "a ballot that goes on for a question asks for no cab, unless one is reported" {
+  var node = Node(0, 3, Saved { last_round: 1 })
+  _ = node.propose("blue")
+  _ = node.ask()
+  node.withdraw("blue")
+  report = each<Proposal?>(none, proposal(1, 1, "red"))
+  expect node.receive(0, :promise(ballot(2, 0), none)) is none
+  expect node.receive(2, :promise(ballot(2, 0), report))
+    == report.map(_ => to_all(:accept(proposal(2, 0, "red"))))
+}

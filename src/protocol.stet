@@ -26,7 +26,7 @@ pub spec fn reaches(report: Proposal?, ballot: Ballot) -> Bool {
 
 pub type Message =
   // Asks for a promise. The cab is only there so that another node can take the ride over.
-  | prepare(ballot: Ballot, wanted: Cab)
+  | prepare(ballot: Ballot, wanted: Cab?)
   // Promises to ignore older ballots, and reports what the sender accepted last.
   | promise(ballot: Ballot, accepted: Proposal?)
   | accept(Proposal)
@@ -34,7 +34,8 @@ pub type Message =
   // Turns down a `prepare` or an `accept`, because of a promise to a newer ballot.
   | refused(promised: Ballot)
   | confirmed(Cab)
-  // Asks whether the ride has a confirmed cab. Only a node that knows of one answers.
+  // Asks whether the ride has a confirmed cab. Only a node that knows of one answers, and one that
+  // has accepted a cab goes on to find out.
   | inquire
 
 // Everyone includes the sender.
