@@ -683,3 +683,23 @@ test "an ask doesn't bring back a withdrawn cab that no node accepted" with scen
     expect run_command("", input: input) == CommandResult { exit_code: 1, stdout }
   })
 }
+
+const red_to_zoo = "ride  cab  confirmed at  known to\nzoo   red  0.040s        a b c\n"
+
+test "a comment ends at a lone carriage return" with scenarios {
+  plain = "nodes a b c # three\rat 0s delay 10ms\rat 0s propose a zoo red\r"
+  mixed = "nodes a b c\r\nat 0s delay 10ms\n\rat 0s propose a zoo red # first\rexpect zoo waiting\n"
+  stdout = "{red_to_zoo}\nline 5: expect zoo waiting: failed\n"
+  with_tool(() => {
+    expect run_command("", input: plain) == CommandResult { stdout: red_to_zoo }
+    expect run_command("", input: mixed) == CommandResult { exit_code: 4, stdout }
+  })
+}
+
+test "exits with 2 for a line separator, even in a comment" with scenarios {
+  input = "nodes a b c\nat 0s propose a zoo red # first\u{2028}expect zoo waiting\n"
+  with_tool(() => {
+    expect run_command("", input: input)
+      == refusal("line 2: U+2028 isn't allowed, since a line ends with LF, CRLF or CR")
+  })
+}
