@@ -218,3 +218,39 @@ test withdrawal_problem {
   "at 1s withdraw c zoo red\nat 0s crash c"            => "2: c is down at 1s"
   "at 5s withdraw a zoo red"                           => "2: the run ends at 5s"
 }
+
+table Ending | text: Str {
+  lf         | "\n"
+  crlf       | "\r\n"
+  cr         | "\r"
+}
+
+table SampleLine | text: Str {
+  blank          | ""
+  comment        | "# at 1s heal"
+  event          | "at 0s propose a zoo red"
+  remarked       | "at 1s propose b zoo blue # late"
+  expectation    | "expect zoo waiting"
+}
+
+test "a scenario means the same with any line endings" (lines: List<(SampleLine, Ending)>) {
+  var plain = "nodes a b\nat 0s propose a zoo red\n"
+  var mixed = copy plain
+  for (line, ending) in lines {
+    plain.add("{line.text}\n")
+
+    // A CR and then an LF would be one ending, and not two.
+    if mixed.ends_with("\r") and line is :blank and ending is :lf { mixed.add(" ") }
+    mixed.add("{line.text}{ending.text}")
+  }
+
+  expect parse(mixed) == parse(plain)
+  expect problem("{mixed}oops") == "{lines.size + 3}: {line_usage}"
+}
+
+test "any other line ending is refused, wherever it is" {
+  (ending, code) = each(("\u{85}", "U+0085"), ("\u{2028}", "U+2028"), ("\u{2029}", "U+2029"))
+  line = "at 0s heal # note"
+  at = each(0..=line.size)
+  expect problem("nodes a\n{line[..at]}{ending}{line[at..]}").starts_with("2: {code} ")
+}
