@@ -31,6 +31,7 @@
     with every seed.
 13. Once any node has confirmed a cab, an `ask` in a steady majority gets it, whoever has withdrawn
     it. An `ask` never lets a withdrawn cab win if no node had accepted it.
+14. A scenario means the same with any of the three line endings.
 
 ## Other rules
 - Rides are independent, so one cab may win several.

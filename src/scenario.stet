@@ -56,9 +56,9 @@ const line_usage = "expected one of: at TIME EVENT, retry TIME, end TIME, expect
 
 pub fn parse(source: Str) -> Scenario uses nothing {
   var draft = Draft {}
-  for index, line in source.lines() {
+  for index, line in split_lines(source) {
     line_number = index + 1
-    draft.read_line(words_before_comment(line), line_number) catch mistake {
+    draft.read_line(read_words(line), line_number) catch mistake {
       fail Invalid { line_number, reason: mistake.reason }
     }
   }
@@ -79,6 +79,31 @@ pub fn parse(source: Str) -> Scenario uses nothing {
   scenario.check_expectations()
   scenario
 }
+
+// LF, CRLF and a lone CR each end one line.
+fn split_lines(source: Str) -> List<Str> {
+  source.lines().flat_map(line => line.split('\r').list())
+}
+
+// Refuses a character that could make the line mean something other than it seems to.
+fn read_words(line: Str) -> List<Str> {
+  for char in line.chars {
+    if char is '\u{85}' | '\u{2028}' | '\u{2029}' {
+      fail Mistake {
+        reason: "{code_of(char)} isn't allowed, since a line ends with LF, CRLF or CR",
+      }
+    }
+  }
+
+  words = words_before_comment(line)
+  if words.any(word => word.char_list().any(char => char.is_unsafe_to_print())) {
+    fail Mistake { reason: "the line has a control character" }
+  }
+
+  words
+}
+
+fn code_of(char: Char) -> Text { "U+{Int(char).hex(4).upper_ascii()}" }
 
 // Only a # that begins a word begins a comment, so that a name such as cab#12 stays whole.
 fn words_before_comment(line: Str) -> List<Str> {
@@ -170,10 +195,6 @@ fn Expectation.problem(self, proposed: Set<Cab>, end: Duration) -> Text? {
 }
 
 fn Draft.read_line(edit self, words: [Str], line_number: Int) {
-  if words.any(word => word.char_list().any(char => char.is_unsafe_to_print())) {
-    fail Mistake { reason: "the line has a control character" }
-  }
-
   match words {
     [] => {}
     ["nodes", _, ..] if @nodes.is_empty() => for name in words[1..] { @add_node(name) }
