@@ -703,3 +703,30 @@ test "exits with 2 for a line separator, even in a comment" with scenarios {
       == refusal("line 2: U+2028 isn't allowed, since a line ends with LF, CRLF or CR")
   })
 }
+
+test "exits with 2 for a pasted space outside a comment" with scenarios {
+  (input, place) = each(
+    ("nodes a b\u{a0}c\nat 0s propose a zoo red\n", "line 1: U+00A0"),
+    ("nodes a b c\u{3000}# three nodes\nat 0s propose a zoo red\n", "line 1: U+3000"),
+    ("nodes a b c\nat 0s propose a zoo red\nat 1s propose b zoo\u{200b} blue\n", "line 3: U+200B"),
+    ("\u{feff}\u{feff}nodes a b c\n", "line 1: U+FEFF"),
+  )
+  with_tool(() => {
+    expect run_command("", input: input)
+      == refusal("{place} is only allowed in a comment, since it's invisible or looks like a space")
+  })
+}
+
+test "allows a byte order mark, joiners in names, and any space in a comment" with scenarios {
+  names = "a b\u{200c}b c\u{200d}c"
+  input = """
+    \u{feff}nodes {names} # three\u{a0}nodes\u{200b}
+    at 0s\tdelay 10ms
+    at 0s propose a zoo red
+
+    """
+  with_tool(() => {
+    expect run_command("", input: input)
+      == CommandResult { stdout: red_to_zoo.replace("a b c", names) }
+  })
+}
