@@ -254,3 +254,31 @@ test "any other line ending is refused, wherever it is" {
   at = each(0..=line.size)
   expect problem("nodes a\n{line[..at]}{ending}{line[at..]}").starts_with("2: {code} ")
 }
+
+// Unicode's white space past ASCII, but for its line endings, and then the ticket's four others.
+const blank_codes =
+  "00A0 1680 2000 2001 2002 2003 2004 2005 2006 2007 2008 2009 200A 202F 205F 3000 "
+    + "00AD 200B 2060 FEFF"
+
+fn char_of(code: Str) -> Char {
+  Char.of(u32(code.parse_digits(16) else panic("not hex"))) else panic("not a character")
+}
+
+test "a character that looks blank is refused anywhere but in a comment" {
+  code = each(blank_codes.words().list())
+  line = "at 0s propose a zoo cab#1 # note"
+  for at in 0..=line.size {
+    found = problem("nodes a\n{line[..at]}{char_of(code)}{line[at..]}")
+    is_in_comment = line[..at].contains(" #")
+    expect if is_in_comment { found == "no problem" } else { found.starts_with("2: U+{code} ") }
+  }
+}
+
+test "any other character past ASCII may be in a name, unless it's a control character" {
+  blanks = blank_codes.words().map(code => char_of(code))
+  for code in 0x80..0x20000 {
+    char = Char.of(u32(code)) else continue
+    is_refused = blanks.has(char) or char.is_unsafe_to_print()
+    expect (problem("nodes a{char}b") != "no problem") == is_refused
+  }
+}
