@@ -71,8 +71,7 @@ fn play_one(script: Scenario, seed: Int, is_traced: Bool) -> Verdict {
 
 fn read_source(file: cli.File?) -> Text {
   reader = io.reader_or_stdin(file?.path())
-  text = reader.read_all().into_text() else fail error.other("the scenario isn't UTF-8")
-  text.trim_prefix("\u{feff}")
+  reader.read_all().into_text() else fail error.other("the scenario isn't UTF-8")
 }
 
 fn complain(exit_code: u8, message: Str) -> u8 {

@@ -80,7 +80,7 @@ pub fn parse(source: Str) -> Scenario uses nothing {
   scenario
 }
 
-// LF, CRLF and a lone CR each end one line.
+// LF, CRLF and a lone CR each end one line. `lines` also drops a byte order mark at the start.
 fn split_lines(source: Str) -> List<Str> {
   source.lines().flat_map(line => line.split('\r').list())
 }
@@ -96,11 +96,20 @@ fn read_words(line: Str) -> List<Str> {
   }
 
   words = words_before_comment(line)
-  if words.any(word => word.char_list().any(char => char.is_unsafe_to_print())) {
-    fail Mistake { reason: "the line has a control character" }
+  for word in words {
+    for char in word.chars { check_word_char(char) }
   }
 
   words
+}
+
+// The joiners U+200C and U+200D are invisible too, but Persian and emoji need them.
+fn check_word_char(char: Char) {
+  if char.is_unsafe_to_print() { fail Mistake { reason: "the line has a control character" } }
+  if char.is_space() or char is '\u{ad}' | '\u{200b}' | '\u{2060}' | '\u{feff}' {
+    why = "it's invisible or looks like a space"
+    fail Mistake { reason: "{code_of(char)} is only allowed in a comment, since {why}" }
+  }
 }
 
 fn code_of(char: Char) -> Text { "U+{Int(char).hex(4).upper_ascii()}" }
