@@ -114,14 +114,15 @@ pub fn Agreement.step(edit self, id: NodeId, input: Input) -> PacketId? {
     }
   }
 
-  // A node never offers others a cab that it has withdrawn, and is never the first to ask for it.
+  // A node never offers others a cab that it has withdrawn, and only asks for it if some node has
+  // already accepted it.
   claim if message_of(@packets, result) is some(:prepare(_, some(cab))) {
     not @nodes[id].saved.withdrawn.has(cab)
   }
 
   claim if message_of(@packets, result) is some(:accept(proposal)) {
     not @nodes[id].saved.withdrawn.has(proposal.cab) or any earlier: Proposal {
-      (old @history).proposals.has(earlier) and earlier.cab == proposal.cab
+      (old @history).was_accepted(earlier) and earlier.cab == proposal.cab
     }
   }
 

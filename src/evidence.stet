@@ -5,7 +5,7 @@
 part of history
 
 spec fn History.has_report(self, report: Proposal?) -> Bool {
-  if report is some(proposal) { @proposals.has(proposal) } else { true }
+  report is not some(proposal) or (@proposals.has(proposal) and @was_accepted(proposal))
 }
 
 pub spec fn History.backs_message(self, from: NodeId, message: Message) -> Bool {
@@ -33,7 +33,6 @@ spec fn History.backs_phase(self, phase: Phase) -> Bool {
 // All that the node has been told is true.
 spec fn History.backs_beliefs(self, node: Node) -> Bool {
   @backs_phase(node.phase)
-    and @has_report(node.saved.acceptor.accepted)
     and (node.saved.wanted is not some(wanted) or @offered.has(wanted))
     and (node.saved.confirmed is not some(cab) or @has_chosen(cab))
 }
@@ -44,6 +43,7 @@ spec fn History.backs_acceptor(self, node: Node) -> Bool {
   node.id < @node_count()
     and @promised[node.id] == acceptor.promised
     and (acceptor.accepted is not some(last) or not acceptor.promised.is_older(last.ballot))
+    and @has_report(acceptor.accepted)
     and every vote: Proposal {
       if @voted(node.id, vote) { reaches(acceptor.accepted, vote.ballot) }
     }

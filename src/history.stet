@@ -37,6 +37,10 @@ pub spec fn History.voted(self, id: Int, proposal: Proposal) -> Bool {
   0 <= id < @votes.size and @votes[id].has(proposal)
 }
 
+pub spec fn History.was_accepted(self, proposal: Proposal) -> Bool {
+  any id in 0..@node_count() { @voted(id, proposal) }
+}
+
 pub spec fn History.has_promised(self, id: Int, ballot: Ballot) -> Bool {
   0 <= id < @promised.size and not @promised[id].is_older(ballot)
 }

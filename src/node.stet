@@ -170,15 +170,17 @@ pub fn Node.withdraw(edit self, cab: Cab) {
   }
 
   if @saved.confirmed is not none { return }
+  is_ballot_needed = @ballot_may_answer()
   @saved.withdrawn.add(cab)
   if @saved.wanted != cab { return }
 
   // A ballot that's asking for a cab that's still on offer goes on, and the node takes that over.
   if @phase is :accepting(votes) and not @saved.withdrawn.has(votes.proposal.cab) {
     @saved.wanted = votes.proposal.cab
+  } else if is_ballot_needed {
+    @saved.wanted = none
   } else {
     @saved.wanted = none
-    if @ballot_may_answer() { return }
     @phase = if @phase is :preparing(_) | :paused { :paused } else { :idle }
   }
 }
