@@ -1,13 +1,7 @@
 # Notes
 
 ## Open questions
-- Is it acceptable that a withdrawn cab can still win? The ticket says that a node stops trying for
-  it, but rule 2 has a proposer carry forward a cab that was already accepted, since another node may
-  have confirmed it. Rule 2 is kept. So a node that wants another cab asks for the withdrawn one if
-  that's the highest that its promises report.
-- Should a node that's left with no cab go back to one that it heard of before the withdrawal? The
-  ticket says "the next other one that it hears of", so it doesn't. A ride can therefore stay waiting
-  while the only node that still wants a cab for it is down or cut off.
+None.
 
 ## Rules that must always hold
 1. No ride ever has two confirmed cabs, whichever node you ask and whenever you ask it.
@@ -48,7 +42,8 @@
   A crash loses its ballot in progress and its unanswered questions.
 - A node retries for the cab that it was last told to propose, or else for the first that it heard of.
   If that's withdrawn, it takes the next that any message names and that it hasn't withdrawn. It
-  doesn't go back to one that it was told to propose earlier.
+  doesn't go back to one that it heard of or was told to propose earlier. So a ride can stay waiting
+  while the only node that still wants a cab for it is down or cut off.
 - Withdrawing the cab that a node wants stops its ballot, unless that has already asked for another
   cab, which the node hasn't withdrawn. Then the ballot goes on, and the node takes that cab over.
 - A node has a question to answer if it was asked, or if it had accepted a cab when another node's
