@@ -121,11 +121,12 @@ pub proof fn only_one_cab_is_chosen(history: History) {
     }
   }
 
-  // A majority that accepted a proposal and one that shuns it would have a node in common.
   prove every proposal: Proposal {
     if history.is_chosen(proposal) { not history.is_doomed(proposal) }
   } by {
     ids = history.ids()
+
+    // A majority that accepted a proposal and one that shuns it would have a node in common.
     counts_overlap(ids, id => history.voted(id, proposal), id => history.shuns(id, proposal))
   }
 }
