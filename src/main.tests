@@ -730,3 +730,214 @@ test "allows a byte order mark, joiners in names, and any space in a comment" wi
       == CommandResult { stdout: red_to_zoo.replace("a b c", names) }
   })
 }
+
+test "a trace shows each way of losing a message, at the time that it's lost" with scenarios {
+  input = """
+    nodes a b c
+    retry 1h
+    end 1s
+    at 0s delay 10ms
+    at 0s split a b | c
+    at 0s propose a zoo red
+    at 25ms crash b
+    at 50ms loss 100%
+    at 50ms ask a zoo
+    """
+  stdout = """
+    0.000s  delay 10ms
+    0.000s  split a b | c
+    0.000s  propose a zoo red
+    0.000s    zoo: a -> c prepare 1.a (lost to the split)
+    0.000s    zoo: a -> a prepare 1.a
+    0.000s    zoo: a -> a promise 1.a
+    0.010s    zoo: a -> b prepare 1.a
+    0.020s    zoo: b -> a promise 1.a
+    0.020s    zoo: a -> c accept 1.a red (lost to the split)
+    0.020s    zoo: a -> a accept 1.a red
+    0.020s    zoo: a -> a accepted 1.a red
+    0.025s  crash b
+    0.030s    zoo: a -> b accept 1.a red (lost, as the node is down)
+    0.050s  loss 100%
+    0.050s  ask a zoo
+    0.050s    zoo: a -> b inquire (lost)
+    0.050s    zoo: a -> c inquire (lost to the split)
+    0.050s    zoo: a -> a inquire
+
+    ride  cab  confirmed at   known to
+    zoo   -    still waiting
+
+    asked a about zoo at 0.050s: no answer
+
+    """
+  with_tool(() => {
+    expect run_command("--trace", input: input) == CommandResult { exit_code: 1, stdout }
+  })
+}
+
+test "a node proposes the fourth cab that it takes over at once, among three nodes" with scenarios {
+  input = """
+    nodes a b c
+    at 0s delay 10ms
+    retry 1h
+    end 1m
+    at 0s crash c
+    at 1s propose a zoo cab-1
+    at 1s crash a
+    at 1s restart a
+    at 1.5s withdraw b zoo cab-1
+    at 2s propose a zoo cab-2
+    at 2.5s withdraw b zoo cab-2
+    at 3s propose a zoo cab-3
+    at 3.5s withdraw b zoo cab-3
+    at 4s propose a zoo cab-4
+    """
+  stdout = """
+    ride  cab    confirmed at  known to
+    zoo   cab-4  4.050s        a b
+
+    """
+  with_tool(() => {
+    expect run_command("", input: input) == CommandResult { stdout }
+  })
+}
+
+test "a cab that every node withdrew beats a later one, if it was accepted" with scenarios {
+  input = """
+    nodes a b c
+    at 0s delay 10ms
+    at 0s propose a zoo red
+    at 25ms withdraw a zoo red
+    at 25ms withdraw b zoo red
+    at 25ms withdraw c zoo red
+    at 5s propose c zoo blue
+    """
+  stdout = """
+    ride  cab  confirmed at  known to
+    zoo   red  5.040s        a b c
+
+    """
+  with_tool(() => {
+    expect run_command("", input: input) == CommandResult { stdout }
+  })
+}
+
+test "with every seed, a node that missed a withdrawn cab learns it from one that accepted it"
+    with scenarios {
+  input = """
+    nodes a b c
+    at 0s delay 10ms
+    at 0s split a b | c
+    at 0s propose a zoo red
+    at 35ms withdraw b zoo red
+    at 35ms withdraw c zoo red
+    at 45ms split a | b c
+    at 1s ask c zoo
+    expect zoo known to c by 1s
+    expect zoo known to c by 2s
+    """
+  stdout = """
+    seeds 1 to 50
+
+    ride  cab  runs  first seed
+    zoo   red  50    1
+
+    ride  shortest wait  median  longest  longest seed
+    zoo   0.040s         0.040s  0.040s   1
+
+    line 9: expect zoo known to c by 1s: failed in 50 of 50, first with seed 1
+    line 10: expect zoo known to c by 2s: held
+
+    """
+  with_tool(() => {
+    expect run_command("--runs 50", input: input) == CommandResult { exit_code: 4, stdout }
+  })
+}
+
+test "a crash ends a question, and one that's asked after the restart is answered" with scenarios {
+  input = """
+    nodes a b c
+    at 0s delay 10ms
+    at 0s split a b | c
+    at 0s propose a zoo cab#12
+    at 1s ask c zoo
+    at 2s crash c
+    at 3s restart c
+    at 3s split a b c |
+    at 4s ask c zoo
+    at 5s crash b
+    """
+  stdout = """
+    ride  cab     confirmed at  known to
+    zoo   cab#12  0.040s        a b c
+
+    asked c about zoo at 1.000s: no answer, since it crashed at 2.000s
+    asked c about zoo at 4.000s: cab#12, at 4.020s
+
+    """
+  with_tool(() => {
+    expect run_command("", input: input) == CommandResult { stdout }
+  })
+}
+
+test "a proposal takes up a ballot that a withdrawal stopped, unless the node has crashed since"
+    with scenarios {
+  input = """
+    nodes a b c
+    at 0s delay 10ms
+    retry 1h
+    end 1m
+    at 0s propose a zoo red
+    at 0s propose b pier red
+    at 5ms withdraw a zoo red
+    at 5ms withdraw b pier red
+    at 1s crash b
+    at 2s restart b
+    at 3s propose a zoo blue
+    at 3s propose b pier blue
+    """
+  stdout = """
+    ride  cab   confirmed at   known to
+    zoo   blue  3.040s         a b c
+    pier  -     still waiting
+
+    """
+  with_tool(() => {
+    expect run_command("", input: input) == CommandResult { exit_code: 1, stdout }
+  })
+}
+
+test "repeated messages don't make half of the nodes a majority" with scenarios {
+  input = """
+    nodes a b c d
+    retry 1h
+    end 2.05s
+    at 0s delay 10ms
+    at 0s repeat 100%
+    at 0s split a b | c d
+    at 0s propose a zoo red
+    at 1s heal
+    at 2s propose d pier blue
+    """
+  stdout = """
+    ride  cab   confirmed at   known to
+    zoo   -     still waiting
+    pier  blue  2.040s         d
+
+    """
+  with_tool(() => {
+    expect run_command("", input: input) == CommandResult { exit_code: 1, stdout }
+  })
+}
+
+test "exits with 2 for the earliest event that's wrong, ahead of any expectation" with scenarios {
+  input = """
+    nodes a b c
+    expect pier waiting
+    at 0s propose a zoo red
+    at 2s ask a park
+    at 1s withdraw a zoo blue
+    """
+  with_tool(() => {
+    expect run_command("", input: input) == refusal("line 5: blue isn't proposed for zoo")
+  })
+}
