@@ -6,7 +6,7 @@ import ./history {
   History, a_legal_move_is_safe, a_majority_is_enough, an_offer_is_safe, evidence_lasts,
   only_one_cab_is_chosen,
 }
-import ./node { Node, Saved, due_answer }
+import ./node { Node, Reaction, Saved, due_answer }
 import ./protocol { Audience, Cab, Message, NodeId, Outgoing, Proposal }
 
 pub type PacketId = Int
@@ -14,14 +14,10 @@ pub type PacketId = Int
 pub data Packet { from: NodeId, to: Audience, message: Message }
 
 // All that can happen to a node.
-pub type Input =
-  | propose(Cab)
-  | withdraw(Cab)
-  | ask
-  | retry
-  | restart
-  | receive(PacketId)
-  | take_over
+pub type Input = propose(Cab) | withdraw(Cab) | ask | retry | restart | receive(PacketId)
+
+// The packets that carry a node's `Reaction`.
+pub data Sent { packet: PacketId? = none, follow_up: PacketId? = none }
 
 pub type Agreement {
   pub readonly nodes: List<Node>,
@@ -65,14 +61,14 @@ pub fn Agreement.new(node_count: Size) -> Agreement {
   Agreement { nodes, history: proof_only(History.empty(node_count)) }
 }
 
-// Gives one node an input, and returns the packet that it sends.
-pub fn Agreement.step(edit self, id: NodeId, input: Input) -> PacketId? {
+// Gives one node an input, and returns the packets that it sends.
+pub fn Agreement.step(edit self, id: NodeId, input: Input) -> Sent {
   require id < @nodes.size
 
   // The history only gains the cab that was proposed, and what the node really promised and sent.
   claim identical(
     @history,
-    with_input(old @history, input).with_move(@nodes[id], message_of(@packets, result)),
+    with_input(old @history, input).with_move(@nodes[id], message_of(@packets, result.packet)),
   )
 
   // Nodes only affect each other by packets.
@@ -83,14 +79,14 @@ pub fn Agreement.step(edit self, id: NodeId, input: Input) -> PacketId? {
   // The answer to a request goes back to its sender alone.
   claim if input is :receive(request_id) and (old @packets).get(request_id) is some(request) {
     if due_answer(old @nodes[id].saved, request.message) is some(message) {
-      result is some(answer_id)
+      result.packet is some(answer_id)
         and @packets.get(answer_id) == Packet { from: id, to: :one(request.from), message }
     }
   }
 
   // A node restarts with all that it saved, and nothing else.
   claim if input is :restart {
-    result is none
+    result == Sent {}
       and @nodes[id].saved == old @nodes[id].saved
       and identical(@nodes[id], Node(id, @nodes.size, old @nodes[id].saved))
   }
@@ -116,18 +112,18 @@ pub fn Agreement.step(edit self, id: NodeId, input: Input) -> PacketId? {
 
   // A node never offers others a cab that it has withdrawn, and only asks for it if some node has
   // already accepted it.
-  claim if message_of(@packets, result) is some(:prepare(_, some(cab))) {
+  claim if message_of(@packets, result.packet) is some(:prepare(_, some(cab))) {
     not @nodes[id].saved.withdrawn.has(cab)
   }
 
-  claim if message_of(@packets, result) is some(:accept(proposal)) {
+  claim if message_of(@packets, result.packet) is some(:accept(proposal)) {
     not @nodes[id].saved.withdrawn.has(proposal.cab) or any earlier: Proposal {
       (old @history).was_accepted(earlier) and earlier.cab == proposal.cab
     }
   }
 
   // However often it's told to propose, a node starts at most one ballot between two retries.
-  claim if message_of(@packets, result) is some(:prepare(ballot, _)) {
+  claim if message_of(@packets, result.packet) is some(:prepare(ballot, _)) {
     ballot.proposer == id and ballot.round == @nodes[id].saved.last_round
   }
 
@@ -140,23 +136,38 @@ pub fn Agreement.step(edit self, id: NodeId, input: Input) -> PacketId? {
     }
   }
 
+  // A follow-up is a `prepare`, which adds nothing to the history, and keeps to the same rules.
+  claim if message_of(@packets, result.follow_up) is some(message) {
+    message is :prepare(ballot, some(cab))
+      and not @nodes[id].saved.withdrawn.has(cab)
+      and ballot.proposer == id
+      and ballot.round == @nodes[id].saved.last_round
+  }
+
   spec was = @nodes[id]
   spec earlier = with_input(@history, input)
   proof if input is :propose(cab) { an_offer_is_safe(@history, earlier, cab) }
   proof evidence_lasts(@history, earlier)
 
-  sent = react(edit @nodes[id], input, @packets, proof_only(earlier))
+  reaction = react(edit @nodes[id], input, @packets, proof_only(earlier))
 
-  spec later = earlier.with_move(@nodes[id], sent?.message)
-  proof a_legal_move_is_safe(earlier, later, was, @nodes[id], sent?.message)
+  spec later = earlier.with_move(@nodes[id], reaction.outgoing?.message)
+  proof a_legal_move_is_safe(earlier, later, was, @nodes[id], reaction.outgoing?.message)
   proof evidence_lasts(earlier, later)
   proof only_one_cab_is_chosen(later)
   @history = proof_only(later)
 
-  outgoing = try sent
+  Reaction { outgoing, follow_up } = take reaction
+  Sent { packet: @post(id, outgoing), follow_up: @post(id, follow_up) }
+}
+
+fn Agreement.post(edit self, from: NodeId, take outgoing: Outgoing?) -> PacketId? {
+  proved require outgoing is not some(sent) or @history.backs_message(from, sent.message)
+
+  Outgoing { to, message } = try outgoing
   packet_id = @next_packet_id
   @next_packet_id += 1
-  @packets[packet_id] = Packet { from: id, to: outgoing.to, message: outgoing.message }
+  @packets[packet_id] = Packet { from, to, message }
   packet_id
 }
 
@@ -165,30 +176,29 @@ fn react(
   input: Input,
   packets: Map<PacketId, Packet>,
   past: ProofOnly<History>,
-) -> Outgoing? {
+) -> Reaction {
   proved require past.is_sound() and past.backs_node(node)
   proved require input is not :propose(cab) or past.offered.has(cab)
   proved require every _, packet in packets { past.backs_message(packet.from, packet.message) }
-  claim past.is_legal(old node, node, result?.message)
+  claim past.is_legal(old node, node, result.outgoing?.message)
 
   match input {
-    :propose(cab) => node.propose(cab)
+    :propose(cab) => Reaction { outgoing: node.propose(cab) }
     :withdraw(cab) => {
       node.withdraw(cab)
-      none
+      Reaction {}
     }
-    :ask => node.ask()
-    :retry => node.retry()
+    :ask => Reaction { outgoing: node.ask() }
+    :retry => Reaction { outgoing: node.retry() }
     :restart => {
       node = Node(node.id, node.node_count, node.saved)
-      none
+      Reaction {}
     }
     :receive(packet_id) => {
       packet = packets[packet_id]
       proof a_majority_is_enough(past, node, packet.from, packet.message)
       node.receive(packet.from, packet.message)
     }
-    :take_over => node.take_over()
   }
 }
 

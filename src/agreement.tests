@@ -1,16 +1,16 @@
 import random { Rng }
 
 fn Agreement.start(edit self, id: NodeId, cab: Str) -> PacketId {
-  @step(id, :propose(cab)) else panic("the node didn't propose")
+  @step(id, :propose(cab)).packet else panic("the node didn't propose")
 }
 
 // Delivers a request to these nodes, and their answers to its sender. Returns what that sends next.
 fn Agreement.exchange(edit self, request: PacketId, ids: [NodeId]) -> PacketId {
   var next: PacketId? = none
   for id in ids {
-    answer = @step(id, :receive(request)) else panic("the node didn't answer")
+    answer = @step(id, :receive(request)).packet else panic("the node didn't answer")
     expect @packets[answer].to == :one(@packets[request].from)
-    next = @step(@packets[request].from, :receive(answer)) else next
+    next = @step(@packets[request].from, :receive(answer)).packet else next
   }
 
   next else panic("the proposer didn't go on")
@@ -36,7 +36,7 @@ test "a cab that only a minority accepted can lose" {
   _ = ride.exchange(ride.exchange(ride.start(2, "blue"), [1, 2]), [1, 2])
   expect ride.cab() == "blue"
 
-  late_answer = ride.step(1, :receive(accept)) else panic("the node didn't answer")
+  late_answer = ride.step(1, :receive(accept)).packet else panic("the node didn't answer")
   expect ride.packets[late_answer].message is :refused(_)
 }
 
@@ -52,19 +52,33 @@ test "a restart loses a node's ballot, its question and the rounds it was refuse
   var ride = Agreement(3)
   _ = ride.step(2, :ask)
   _ = ride.step(2, :restart)
-  expect ride.step(2, :retry) is none
+  expect ride.step(2, :retry) == Sent {}
 
   prepare = ride.start(0, "red")
   _ = ride.step(1, :receive(ride.start(2, "blue")))
-  refusal = ride.step(1, :receive(prepare)) else panic("the node didn't answer")
+  refusal = ride.step(1, :receive(prepare)).packet else panic("the node didn't answer")
   _ = ride.step(0, :receive(refusal))
   expect ride.nodes[0].phase is :preparing(_) and ride.nodes[0].rival_round == 1
   _ = ride.step(0, :restart)
   expect ride.nodes[0].phase is :idle and ride.nodes[0].rival_round == 0
 }
 
+test "a node that proposes a cab as it takes it over sends its answer too, and can finish" {
+  var ride = Agreement(3)
+  for cab in ["red", "green", "amber"] {
+    expect ride.step(1, :receive(ride.start(0, cab))).follow_up is none
+    _ = ride.step(1, :withdraw(cab))
+  }
+
+  Sent { packet: some(answer), follow_up: some(prepare) } =
+    ride.step(1, :receive(ride.start(0, "blue"))) else panic("the node didn't send both")
+  expect ride.packets[answer].to == :one(0) and ride.packets[answer].message is :promise(_, none)
+  _ = ride.exchange(ride.exchange(prepare, [1, 2]), [1, 2])
+  expect ride.cab() == "blue"
+}
+
 // Anything that could happen to a node, once some packet has been sent.
-fn Agreement.random_input(self, edit rng: Rng) -> Input {
+fn Agreement.random_input(self, id: NodeId, edit rng: Rng) -> Input {
   // Recent packets are likelier to get somewhere, but an old one may turn up too.
   oldest = if rng.chance(0.9) { max(@packets.size - 8, 0) } else { 0 }
   match rng.below(60) {
@@ -73,19 +87,35 @@ fn Agreement.random_input(self, edit rng: Rng) -> Input {
     2 => :restart
     3 => :ask
     4 | 5 => :withdraw("cab-{rng.below(3)}")
-    6 => :take_over
+    // This leaves the node free to take over another cab.
+    6 if @nodes[id].saved.wanted is some(cab) => :withdraw(cab)
     else => :receive(rng.between(oldest, @packets.size - 1))
   }
+}
+
+// A ride for which `first` has proposed cab-0. Some nodes may have taken over and withdrawn so many
+// cabs before it that they propose the next at once, which random inputs would seldom bring about.
+fn random_start(node_count: Size, first: NodeId, edit rng: Rng) -> Agreement {
+  var ride = Agreement(node_count)
+  for id in 0..node_count {
+    if id == first or rng.chance(0.8) { continue }
+    for number in 0..node_count {
+      _ = ride.step(id, :receive(ride.start(first, "early-{number}")))
+      _ = ride.step(id, :withdraw("early-{number}"))
+    }
+  }
+
+  _ = ride.start(first, "cab-0")
+  ride
 }
 
 test "nodes agree, in whatever order packets arrive and nodes restart" (seed: u32) {
   var rng = random.new(seed)
   node_count = rng.between(1, 5)
-  var ride = Agreement(node_count), winner: Cab? = none
-  _ = ride.start(0, "cab-0")
+  var ride = random_start(node_count, 0, edit rng), winner: Cab? = none
   for _ in 0..1000 {
-    input = ride.random_input(edit rng)
-    _ = ride.step(rng.below(node_count), input)
+    id = rng.below(node_count)
+    _ = ride.step(id, ride.random_input(id, edit rng))
     winner = winner else ride.cab()
     expect ride.cab() == winner
     expect ride.nodes.all(node => node.saved.confirmed is none or node.saved.confirmed == winner)
@@ -97,9 +127,12 @@ fn Agreement.retry_among(edit self, id: NodeId, ids: [NodeId], edit rng: Rng) {
   var inputs: List<(NodeId, Input)> = [(id, :retry)]
   while not inputs.is_empty() {
     (node, input) = inputs.swap_remove(rng.below(inputs.size))
-    sent = @step(node, input) else continue
-    for to in ids {
-      if @packets[sent].to is not :one(only) or only == to { inputs.push((to, :receive(sent))) }
+    sent = @step(node, input)
+    for packet in [sent.packet, sent.follow_up].filter_map(each => each) {
+      audience = @packets[packet].to
+      for to in ids {
+        if audience is :everyone or audience == :one(to) { inputs.push((to, :receive(packet))) }
+      }
     }
   }
 }
@@ -108,13 +141,13 @@ fn Agreement.retry_among(edit self, id: NodeId, ids: [NodeId], edit rng: Rng) {
 test "whatever came before, two undisturbed retries in any majority get an answer" (seed: u32) {
   var rng = random.new(seed)
   node_count = rng.between(1, 7)
-  var ride = Agreement(node_count), ids = List.filled_by(node_count, id => NodeId(id))
+  var ids = List.filled_by(node_count, id => NodeId(id))
   rng.shuffle(edit ids)
   majority = ids[..node_count / 2 + 1]
-  _ = ride.start(majority[0], "cab-0")
+  var ride = random_start(node_count, majority[0], edit rng)
   for _ in 0..rng.below(300) {
-    input = ride.random_input(edit rng)
-    _ = ride.step(rng.below(node_count), input)
+    id = rng.below(node_count)
+    _ = ride.step(id, ride.random_input(id, edit rng))
   }
 
   // It takes a cab on offer, and withdrawals may have left the node with none.

@@ -106,7 +106,7 @@ spec fn History.may_send(self, was: Node, now: Node, message: Message) -> Bool {
     :promise(ballot, accepted) =>
       ballot == now.saved.acceptor.promised and accepted == now.saved.acceptor.accepted
     :accept(proposal) => is_preparing(was, proposal.ballot)
-      and now.phase is :accepting(_)
+      and not is_preparing(now, proposal.ballot)
       and @offered.has(proposal.cab)
       and @is_safe(proposal.ballot, proposal.cab)
     :accepted(proposal) => @proposals.has(proposal)

@@ -1,7 +1,7 @@
 // The rules that one dispatch node follows for one ride: single-decree Paxos.
 //
 // A node has no clock, disk or network of its own. After each call, whatever runs it has to store
-// `saved` before it sends the message that the call returned.
+// `saved` before it sends the messages that the call returned.
 import ./acceptor { Acceptor }
 import ./protocol { Ballot, Cab, Message, NodeId, Outgoing, Proposal, is_majority, reaches }
 
@@ -61,13 +61,17 @@ pub type Node {
   pub readonly rival_round: Int = 0,
   // It was asked for the ride's cab, or it had accepted a cab when another node inquired.
   is_asked: Bool = false,
-  takeovers: Int = 0,  // How many cabs it has taken over since it last proposed one.
+  takeovers: Int = 0,  // How many cabs it has taken over from messages since it last proposed.
 }
   claim @saved.confirmed is none or @phase is :idle
   claim @saved.wanted is not none or @is_asked or @phase is :idle | :paused
   // It never wants a cab that it has withdrawn.
   claim if @saved.wanted is some(cab) { not @saved.withdrawn.has(cab) }
   claim every method { @rival_round >= old @rival_round }
+
+// All that a node sends for one input, in this order. The follow-up is the `prepare` for a cab that
+// it has just taken over, on the rare occasions when it proposes that at once.
+pub data Reaction { outgoing: Outgoing? = none, follow_up: Outgoing? = none }
 
 // Starts a node from what it saved, which is `Saved {}` the first time.
 pub fn Node.new(id: NodeId, node_count: Size, take saved: Saved) -> Node {
@@ -115,17 +119,6 @@ pub fn Node.propose(edit self, cab: Cab) -> Outgoing? {
   if @phase is :paused { @phase = :preparing(Promises { ballot: @latest_ballot() }) }
 
   Outgoing { to: :everyone, message: :prepare(@latest_ballot(), cab) }
-}
-
-// Call this when a message has given a cab to a node that had none. The node usually leaves it for
-// its next retry, so that the cab's proposer can finish. But cabs that keep being replaced may all
-// miss their retries, so now and then it proposes one at once. That's seldom enough that some cabs
-// are left alone by every node.
-pub fn Node.take_over(edit self) -> Outgoing? {
-  cab = try @saved.wanted
-  @takeovers += 1
-  if @takeovers <= @node_count or @saved.has_proposed_since_retry { return none }
-  @propose(cab)
 }
 
 fn Node.latest_ballot(self) -> Ballot { Ballot { round: @saved.last_round, proposer: @id } }
@@ -294,7 +287,7 @@ pub spec fn completes_majority(others: [NodeId], id: NodeId, node_count: Int) ->
   not others.has(id) and 2 * (others.size + 1) > node_count
 }
 
-pub fn Node.receive(edit self, from: NodeId, message: Message) -> Outgoing? {
+pub fn Node.receive(edit self, from: NodeId, message: Message) -> Reaction {
   require from < @node_count
 
   // A node that has confirmed a cab keeps it.
@@ -309,6 +302,72 @@ pub fn Node.receive(edit self, from: NodeId, message: Message) -> Outgoing? {
     @saved.wanted == if is_on_offer { named_cab(message) } else { none }
   }
 
+  // It only follows up when it has just taken a cab over, and then with a new ballot for that cab.
+  claim if result.follow_up is some(sent) {
+    old @saved.wanted is none
+      and @saved.wanted is some(cab)
+      and @saved.last_round > old @saved.last_round
+      and sent == Outgoing { to: :everyone, message: :prepare(@latest_ballot(), cab) }
+  }
+
+  // A node that ignored everything would be safe too, so the rest say that it does its part.
+  // It answers every request, and only turns one down for a promise to a newer ballot.
+  claim if due_answer(old @saved, message) is some(answer) {
+    result.outgoing == Outgoing { to: :one(from), message: answer }
+  }
+
+  // It waits on any ride that it hears of, until it's told the cab, unless it has withdrawn the one
+  // that it hears of.
+  claim if old @is_waiting()
+      or (named_cab(message) is some(cab) and not @saved.withdrawn.has(cab)) {
+    @is_waiting() or @saved.confirmed is not none
+  }
+
+  // Any majority has a node that accepted a confirmed cab, so such a node takes up a question.
+  claim if message is :inquire and @saved.acceptor.accepted is not none {
+    @is_waiting() or @saved.confirmed is not none
+  }
+
+  claim if message is :confirmed(_) { @saved.confirmed is not none }
+  claim if message is :refused(promised) and @is_waiting() { @rival_round >= promised.round }
+
+  has_taken_over = @take_over(message)
+  outgoing = @respond(from, message)
+  Reaction { outgoing, follow_up: if has_taken_over { @propose_if_overdue() } else { none } }
+}
+
+// A node with no cab takes over the one that a message names, in case its proposer never finishes.
+// Returns true if it did.
+fn Node.take_over(edit self, message: Message) -> Bool {
+  claim identical(@phase, old @phase) and @saved == Saved { ..(old @saved), wanted: @saved.wanted }
+
+  if @saved.wanted is not none or @saved.confirmed is not none { return false }
+  cab = match message {
+    :prepare(_, some(wanted)) => wanted
+    :promise(_, some(proposal)) | :accept(proposal) | :accepted(proposal) => proposal.cab
+    :prepare(_, none) | :promise(_, none) | :refused(_) | :confirmed(_) | :inquire => return false
+  }
+
+  if @saved.withdrawn.has(cab) { return false }
+  @saved.wanted = cab
+  @takeovers += 1
+  true
+}
+
+// A cab that's just been taken over usually waits for the node's next retry, so that its proposer
+// can finish. But cabs that keep being replaced may all miss their retries, so now and then the
+// node proposes one at once.
+//
+// That interrupts the cab's proposer, which is why the threshold is the number of nodes. Of any
+// `node_count + 1` cabs in a row, each node proposes at most one in this way, so at least one cab
+// is left alone by them all.
+fn Node.propose_if_overdue(edit self) -> Outgoing? {
+  if @takeovers <= @node_count or @saved.has_proposed_since_retry { return none }
+  @propose(try @saved.wanted)
+}
+
+// Does what Paxos asks for a message: answers a request, or counts an answer to the node's ballot.
+fn Node.respond(edit self, from: NodeId, message: Message) -> Outgoing? {
   // While it collects promises, it notes the report of each one that it counts, and no others.
   claim if @phase is :preparing(now) {
     old @phase is :preparing(was)
@@ -332,27 +391,6 @@ pub fn Node.receive(edit self, from: NodeId, message: Message) -> Outgoing? {
       and completes_majority(promises.from, from, @node_count)
       and is_carried_forward(proposal.cab, with_report(promises.reports, accepted), @saved.wanted)
   }
-
-  // A node that ignored everything would be safe too, so the rest say that it does its part.
-  // It answers every request, and only turns one down for a promise to a newer ballot.
-  claim if due_answer(old @saved, message) is some(answer) {
-    result == Outgoing { to: :one(from), message: answer }
-  }
-
-  // It waits on any ride that it hears of, until it's told the cab, unless it has withdrawn the one
-  // that it hears of.
-  claim if old @is_waiting()
-      or (named_cab(message) is some(cab) and not @saved.withdrawn.has(cab)) {
-    @is_waiting() or @saved.confirmed is not none
-  }
-
-  // Any majority has a node that accepted a confirmed cab, so such a node takes up a question.
-  claim if message is :inquire and @saved.acceptor.accepted is not none {
-    @is_waiting() or @saved.confirmed is not none
-  }
-
-  claim if message is :confirmed(_) { @saved.confirmed is not none }
-  claim if message is :refused(promised) and @is_waiting() { @rival_round >= promised.round }
 
   // No message makes it give up a ballot, or forget an acceptance, unless it learns the cab.
   claim if old @phase is not :idle and @phase is :idle { @saved.confirmed is not none }
@@ -394,22 +432,10 @@ pub fn Node.receive(edit self, from: NodeId, message: Message) -> Outgoing? {
   }
 
   match message {
-    :prepare(ballot, wanted) => {
-      if wanted is some(cab) { @hear_of(cab) }
-      Outgoing { to: :one(from), message: @saved.acceptor.prepare(ballot) }
-    }
-    :promise(ballot, accepted) => {
-      if accepted is some(proposal) { @hear_of(proposal.cab) }
-      @count_promise(from, ballot, accepted)
-    }
-    :accept(proposal) => {
-      @hear_of(proposal.cab)
-      Outgoing { to: :one(from), message: @saved.acceptor.accept(proposal) }
-    }
-    :accepted(proposal) => {
-      @hear_of(proposal.cab)
-      @count_acceptance(from, proposal)
-    }
+    :prepare(ballot, _) => Outgoing { to: :one(from), message: @saved.acceptor.prepare(ballot) }
+    :promise(ballot, accepted) => @count_promise(from, ballot, accepted)
+    :accept(proposal) => Outgoing { to: :one(from), message: @saved.acceptor.accept(proposal) }
+    :accepted(proposal) => @count_acceptance(from, proposal)
     :refused(promised) => {
       @rival_round = max(@rival_round, promised.round)
       none
@@ -423,11 +449,6 @@ pub fn Node.receive(edit self, from: NodeId, message: Message) -> Outgoing? {
       none
     }
   }
-}
-
-// Remembers a cab to propose, in case the ride's proposer never finishes.
-fn Node.hear_of(edit self, cab: Cab) {
-  if @saved.wanted is none and not @saved.withdrawn.has(cab) { @saved.wanted = cab }
 }
 
 fn Node.count_promise(edit self, from: NodeId, ballot: Ballot, accepted: Proposal?) -> Outgoing? {

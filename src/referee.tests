@@ -118,7 +118,8 @@ fn Referee.id_of(edit self, ride: Ride) -> RideId {
 
 fn Referee.step(edit self, ride: RideId, node: NodeId, input: Input) {
   knew_cab = @rides.value_at(ride).nodes[node].saved.confirmed is not none
-  if @rides.value_at(ride).step(node, input) is some(id) {
+  sent = @rides.value_at(ride).step(node, input)
+  for id in [sent.packet, sent.follow_up].filter_map(each => each) {
     audience = @rides.value_at(ride).packets[id].to
     for to in 0..@is_up.size {
       if audience is :everyone or audience == :one(to) {
@@ -188,9 +189,6 @@ fn Referee.check_arrival(
     expect fate is :receiver_down
   } else {
     expect fate is :delivered
-    had_cab = @rides.value_at(ride).nodes[to].saved.wanted is not none
     @step(ride, to, :receive(id))
-    has_cab = @rides.value_at(ride).nodes[to].saved.wanted is not none
-    if has_cab and not had_cab { @step(ride, to, :take_over) }
   }
 }

@@ -1,7 +1,7 @@
 // Plays a scenario in simulated time. Every choice comes from the seed, so a run can be repeated.
 // `uses nothing` keeps the real clock and the machine's random numbers out.
 import random { Rng }
-import ./agreement { Agreement, Input, Packet, PacketId }
+import ./agreement { Agreement, Input, Packet, PacketId, Sent }
 import ./network { Network, random_duration }
 import ./protocol { Cab, NodeId }
 import ./scenario { Event, Ride, Scenario }
@@ -112,7 +112,7 @@ fn RideState.crash(edit self, node: NodeId, now: Duration) {
 }
 
 // Gives a node an input, and answers its questions if it learns the cab.
-fn RideState.step(edit self, node: NodeId, input: Input, now: Duration) -> PacketId? {
+fn RideState.step(edit self, node: NodeId, input: Input, now: Duration) -> Sent {
   if input is :propose(_) { @proposed_at = @proposed_at else now }
   knew_cab = @agreement.nodes[node].saved.confirmed is not none
   sent = @agreement.step(node, input)
@@ -281,14 +281,7 @@ fn Simulation.deliver(edit self, ride_id: RideId, packet_id: PacketId, to: NodeI
   packet = @rides.value_at(ride_id).agreement.packets[packet_id]
   fate = fate_on_arrival(@network.connects(packet.from, to), @is_up[to])
   @notes.push(:carried(ride_id, packet_id, packet, to, fate))
-  if fate is not :delivered { return }
-  had_cab = @wants_cab(ride_id, to)
-  @step(ride_id, to, :receive(packet_id))
-  if not had_cab and @wants_cab(ride_id, to) { @step(ride_id, to, :take_over) }
-}
-
-fn Simulation.wants_cab(self, ride_id: RideId, node: NodeId) -> Bool {
-  @rides.value_at(ride_id).agreement.nodes[node].saved.wanted is not none
+  if fate is :delivered { @step(ride_id, to, :receive(packet_id)) }
 }
 
 table fate_on_arrival(is_connected: Bool, is_up: Bool) -> Fate {
@@ -313,8 +306,10 @@ fn Simulation.step(edit self, ride_id: RideId, node: NodeId, input: Input) {
     @notes.push(:learned(ride_id, node, cab))
   }
 
-  if sent is some(packet_id) { @send(ride_id, packet_id) }
+  // Each of these may draw random numbers, so another order would change the run that a seed gives.
+  if sent.packet is some(packet_id) { @send(ride_id, packet_id) }
   @update_timer(ride_id, node)
+  if sent.follow_up is some(packet_id) { @send(ride_id, packet_id) }
 }
 
 fn Simulation.send(edit self, ride_id: RideId, packet_id: PacketId) {
