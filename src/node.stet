@@ -60,11 +60,11 @@ pub type Node {
   // The highest round that a refusal has named, which the next ballot has to beat.
   pub readonly rival_round: Int = 0,
   // It was asked for the ride's cab, or it had accepted a cab when another node inquired.
-  is_asked: Bool = false,
+  has_question: Bool = false,
   takeovers: Int = 0,  // How many cabs it has taken over from messages since it last proposed.
 }
   claim @saved.confirmed is none or @phase is :idle
-  claim @saved.wanted is not none or @is_asked or @phase is :idle | :paused
+  claim @saved.wanted is not none or @has_question or @phase is :idle | :paused
   // It never wants a cab that it has withdrawn.
   claim if @saved.wanted is some(cab) { not @saved.withdrawn.has(cab) }
   claim every method { @rival_round >= old @rival_round }
@@ -143,7 +143,7 @@ fn Node.start_ballot(edit self) -> Outgoing {
 pub fn Node.withdraw(edit self, cab: Cab) {
   claim @saved.confirmed is not none or @saved.withdrawn.has(cab)
   claim @saved == Saved { ..(old @saved), wanted: @saved.wanted, withdrawn: @saved.withdrawn }
-  claim @is_asked == old @is_asked
+  claim @has_question == old @has_question
 
   // A node that wants a different cab goes on trying for it.
   claim if old @saved.wanted != cab {
@@ -163,27 +163,38 @@ pub fn Node.withdraw(edit self, cab: Cab) {
   }
 
   if @saved.confirmed is not none { return }
-  is_ballot_needed = @ballot_may_answer()
+  if @saved.wanted == cab { @give_up(cab) }
   @saved.withdrawn.add(cab)
-  if @saved.wanted != cab { return }
+}
 
-  // A ballot that's asking for a cab that's still on offer goes on, and the node takes that over.
-  if @phase is :accepting(votes) and not @saved.withdrawn.has(votes.proposal.cab) {
-    @saved.wanted = votes.proposal.cab
-  } else if is_ballot_needed {
-    @saved.wanted = none
-  } else {
-    @saved.wanted = none
-    @phase = if @phase is :preparing(_) | :paused { :paused } else { :idle }
+// Lets go of the cab that the node wants, which is being withdrawn.
+fn Node.give_up(edit self, cab: Cab) {
+  // A ballot that's asking for a cab that's still on offer goes on, and the node wants that
+  // instead.
+  if @phase is :accepting(votes) {
+    requested = votes.proposal.cab
+    if requested != cab and not @saved.withdrawn.has(requested) {
+      @saved.wanted = requested
+      return
+    }
   }
+
+  if not @ballot_may_answer() { @phase = stopped(@phase) }
+  @saved.wanted = none
+}
+
+// A ballot that has asked for a cab must never ask for another, so it can't be taken up again.
+table stopped(phase: Phase) -> Phase {
+  :preparing(_) or :paused => :paused
+  :accepting(_) or :idle   => :idle
 }
 
 // True if a question needs the ballot in progress, which may find a cab that was confirmed
 // elsewhere. If withdrawals stopped it, ones that kept coming could leave the question unanswered.
 fn Node.ballot_may_answer(self) -> Bool {
-  claim if result { @is_asked }
+  claim if result { @has_question }
 
-  @is_asked and match @phase {
+  @has_question and match @phase {
     :preparing(_) => true
     :accepting(votes) => @saved.acceptor.accepted?.cab == votes.proposal.cab
     :idle | :paused => false
@@ -200,14 +211,16 @@ pub fn Node.ask(edit self) -> Outgoing? {
   }
 
   if @saved.confirmed is not none { return none }
-  @is_asked = true
-  Outgoing { to: :everyone, message: :inquire }
+  @has_question = true
+  inquiry()
 }
+
+fn inquiry() -> Outgoing { Outgoing { to: :everyone, message: :inquire } }
 
 // While this is true, the node needs a timer that calls `retry`. Only a confirmation or a crash may
 // stop that timer, or withdrawals that kept coming could put the retry off for ever.
 pub fn Node.is_waiting(self) -> Bool {
-  @saved.confirmed is none and (@saved.wanted is not none or @is_asked)
+  @saved.confirmed is none and (@saved.wanted is not none or @has_question)
 }
 
 // The least time to wait before the next `retry`. It grows without a limit, so that it outlasts a
@@ -245,11 +258,12 @@ pub fn Node.retry(edit self) -> Outgoing? {
   @saved.retries += 1
   @saved.has_proposed_since_retry = false
   if not @is_waiting() { return none }
-  if @saved.wanted is none and @saved.acceptor.accepted is none { return @ask() }
 
-  // A cab that it accepted may be confirmed at a node that's out of reach. So even with no cab on
-  // offer, it takes a ballot to answer a question.
-  @start_ballot()
+  // A node that wants no cab is only waiting to answer a question, and can usually just inquire.
+  // But a cab that it accepted may be confirmed at a node that's out of reach, which takes a ballot
+  // to find out.
+  needs_ballot = @saved.wanted is not none or @saved.acceptor.accepted is not none
+  if needs_ballot { @start_ballot() } else { inquiry() }
 }
 
 // True if this is the cab of the highest ballot that was reported, or `wanted` if none was.
@@ -445,7 +459,7 @@ fn Node.respond(edit self, from: NodeId, message: Message) -> Outgoing? {
       none
     }
     :inquire => {
-      if @saved.acceptor.accepted is not none { @is_asked = true }
+      if @saved.acceptor.accepted is not none { @has_question = true }
       none
     }
   }
