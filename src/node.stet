@@ -5,6 +5,8 @@
 import ./acceptor { Acceptor }
 import ./protocol { Ballot, Cab, Message, NodeId, Outgoing, Proposal, is_majority, reaches }
 
+part duties
+
 // All that survives a crash.
 pub data Saved {
   acceptor: Acceptor = Acceptor(),
@@ -30,10 +32,6 @@ pub type Promises {
   claim @from.all_distinct(id => id)
   claim if @highest is some(highest) { @reports.has(highest) }
   claim every report in @reports { reaches(@highest, report.ballot) }
-
-pub spec fn with_report(reports: [Proposal], accepted: Proposal?) -> [Proposal] {
-  if accepted is some(proposal) { reports + [proposal] } else { reports }
-}
 
 fn Promises.add(edit self, from: NodeId, accepted: Proposal?) {
   proved require not @from.has(from)
@@ -266,84 +264,24 @@ pub fn Node.retry(edit self) -> Outgoing? {
   if needs_ballot { @start_ballot() } else { inquiry() }
 }
 
-// True if this is the cab of the highest ballot that was reported, or `wanted` if none was.
-pub spec fn is_carried_forward(cab: Cab, reports: [Proposal], wanted: Cab?) -> Bool {
-  if reports.is_empty() { return cab == wanted }
-  any highest in reports {
-    highest.cab == cab and every other in reports { not highest.ballot.is_older(other.ballot) }
-  }
-}
-
-// What a node that has saved this owes the sender of a message.
-pub spec fn due_answer(saved: Saved, message: Message) -> Message? {
-  promised = saved.acceptor.promised
-  match message {
-    :prepare(_, _) | :accept(_) | :inquire if saved.confirmed is some(cab) => :confirmed(cab)
-    :prepare(ballot, _) if ballot.is_older(promised) => :refused(promised)
-    :prepare(ballot, _) => :promise(ballot, saved.acceptor.accepted)
-    :accept(proposal) if proposal.ballot.is_older(promised) => :refused(promised)
-    :accept(proposal) => :accepted(proposal)
-    else => none
-  }
-}
-
-// The cab that a message tells of, while the ride is still open.
-spec fn named_cab(message: Message) -> Cab? {
-  match message {
-    :prepare(_, cab) => cab
-    :promise(_, accepted) => accepted?.cab
-    :accept(proposal) | :accepted(proposal) => proposal.cab
-    :refused(_) | :confirmed(_) | :inquire => none
-  }
-}
-
-pub spec fn completes_majority(others: [NodeId], id: NodeId, node_count: Int) -> Bool {
-  not others.has(id) and 2 * (others.size + 1) > node_count
-}
-
+// Handles a message. src/duties.stet defines the terms of these claims, and of those on `respond`.
 pub fn Node.receive(edit self, from: NodeId, message: Message) -> Reaction {
   require from < @node_count
 
-  // A node that has confirmed a cab keeps it.
+  // The confirmed cab
   claim if old @saved.confirmed is some(cab) { @saved.confirmed == cab }
-
-  // No message changes the cab that a node wants. A rival's only wins by being carried forward.
-  claim if old @saved.wanted is some(cab) { @saved.wanted == cab }
-
-  // One that has no cab takes over the next that it hears of, unless it has withdrawn that.
-  claim if old @saved.wanted is none and old @saved.confirmed is none {
-    is_on_offer = named_cab(message) is some(cab) and not @saved.withdrawn.has(cab)
-    @saved.wanted == if is_on_offer { named_cab(message) } else { none }
-  }
-
-  // It only follows up when it has just taken a cab over, and then with a new ballot for that cab.
-  claim if result.follow_up is some(sent) {
-    old @saved.wanted is none
-      and @saved.wanted is some(cab)
-      and @saved.last_round > old @saved.last_round
-      and sent == Outgoing { to: :everyone, message: :prepare(@latest_ballot(), cab) }
-  }
-
-  // A node that ignored everything would be safe too, so the rest say that it does its part.
-  // It answers every request, and only turns one down for a promise to a newer ballot.
-  claim if due_answer(old @saved, message) is some(answer) {
-    result.outgoing == Outgoing { to: :one(from), message: answer }
-  }
-
-  // It waits on any ride that it hears of, until it's told the cab, unless it has withdrawn the one
-  // that it hears of.
-  claim if old @is_waiting()
-      or (named_cab(message) is some(cab) and not @saved.withdrawn.has(cab)) {
-    @is_waiting() or @saved.confirmed is not none
-  }
-
-  // Any majority has a node that accepted a confirmed cab, so such a node takes up a question.
-  claim if message is :inquire and @saved.acceptor.accepted is not none {
-    @is_waiting() or @saved.confirmed is not none
-  }
-
   claim if message is :confirmed(_) { @saved.confirmed is not none }
+
+  // The wanted cab, and waiting for the ride
+  claim wants_the_right_cab(old @saved, @saved, message)
+  claim waits_on_the_ride(old self, self, message)
   claim if message is :refused(promised) and @is_waiting() { @rival_round >= promised.round }
+
+  // What it sends
+  claim answers_requests(old @saved, from, message, result.outgoing)
+  claim only_asks_after_majority(old self, self, from, message, result.outgoing)
+  claim only_follows_up_takeovers(old self, self, result.follow_up)
+  claim Node.respond(_, from, message) returned result.outgoing  // It drops no response.
 
   has_taken_over = @take_over(message)
   outgoing = @respond(from, message)
@@ -382,63 +320,16 @@ fn Node.propose_if_overdue(edit self) -> Outgoing? {
 
 // Does what Paxos asks for a message: answers a request, or counts an answer to the node's ballot.
 fn Node.respond(edit self, from: NodeId, message: Message) -> Outgoing? {
-  // While it collects promises, it notes the report of each one that it counts, and no others.
-  claim if @phase is :preparing(now) {
-    old @phase is :preparing(was)
-      and now.ballot == was.ballot
-      and if message is :promise(ballot, accepted)
-          and ballot == was.ballot
-          and not was.from.has(from) {
-            now.from == was.from + [from] and now.reports == with_report(was.reports, accepted)
-          } else {
-            now.from == was.from and now.reports == was.reports
-          }
-  }
-
-  // A proposer only asks for a cab once a majority has promised, and then carries forward the one
-  // from the highest ballot that any of them reported.
-  claim if result is some(sent) and sent.message is :accept(proposal) {
-    message is :promise(ballot, accepted)
-      and old @phase is :preparing(promises)
-      and proposal.ballot == ballot
-      and ballot == promises.ballot
-      and completes_majority(promises.from, from, @node_count)
-      and is_carried_forward(proposal.cab, with_report(promises.reports, accepted), @saved.wanted)
-  }
-
-  // No message makes it give up a ballot, or forget an acceptance, unless it learns the cab.
+  // No message makes it give up a ballot, unless it learns the cab.
   claim if old @phase is not :idle and @phase is :idle { @saved.confirmed is not none }
-  claim if old @phase is :accepting(votes) and message != :accepted(votes.proposal) {
-    @saved.confirmed is not none or identical(@phase, old @phase)
-  }
 
-  claim if old @phase is :preparing(_) and @phase is :accepting(_) {
-    result is some(sent) and sent.message is :accept(_)
-  }
+  // Promises
+  claim notes_promises(old @phase, @phase, from, message)
+  claim asks_on_majority(old self, self, from, message, result)
 
-  // The promise that completes a majority leads to a request, if a cab was reported or is wanted.
-  // The acceptance that completes one confirms the cab. Everyone is told of both.
-  claim if old @phase is :preparing(promises) and message is :promise(ballot, accepted) {
-    if ballot == promises.ballot and completes_majority(promises.from, from, @node_count) {
-      if with_report(promises.reports, accepted).is_empty() and @saved.wanted is none {
-        @phase is :paused and result is none
-      } else {
-        @phase is :accepting(now)
-          and result == Outgoing { to: :everyone, message: :accept(now.proposal) }
-      }
-    }
-  }
-
-  claim if old @phase is :accepting(votes) and message == :accepted(votes.proposal) {
-    if completes_majority(votes.from, from, @node_count) {
-      @saved.confirmed == votes.proposal.cab
-        and result == Outgoing { to: :everyone, message: :confirmed(votes.proposal.cab) }
-    } else {
-      @phase is :accepting(now)
-        and now.proposal == votes.proposal
-        and now.from == if votes.from.has(from) { votes.from } else { votes.from + [from] }
-    }
-  }
+  // Acceptances
+  claim has_asked_for_acceptances(old @phase, @phase, result)
+  claim counts_acceptances(old self, self, from, message, result)
 
   if @saved.confirmed is some(cab) {
     if message is not :prepare(_, _) | :accept(_) | :inquire { return none }
