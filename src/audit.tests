@@ -2,7 +2,8 @@
 // from the spec, and calls none of the nodes' rules.
 import ./protocol { Ballot, Cab, Message, NodeId, Proposal }
 import ./scenario { Action, Ride }
-import ./simulator { Answer, Note, Question, RideId, RideState }
+import ./simulator { Note, RideId }
+import ./ride_state
 
 pub type Audit {
   ride_id: RideId,
@@ -31,7 +32,7 @@ pub type Audit {
   acceptors: Map<Proposal, Set<NodeId>> = Map(),
   confirmed: Map<NodeId, Cab> = Map(),
   confirmed_at: Map<NodeId, Duration> = Map(),
-  questions: List<Question> = [],
+  questions: List<ride_state.Question> = [],
 }
 
 pub fn Audit.new(ride_id: RideId, ride: Ride, node_count: Int) -> Audit {
@@ -57,14 +58,14 @@ pub fn Audit.see(edit self, note: Note, now: Duration) {
   }
 }
 
-pub fn Audit.check_wanted(self, ride: RideState) {
+pub fn Audit.check_wanted(self, ride: ride_state.RideState) {
   for id, node in ride.agreement.nodes {
     expect @confirmed.has(id) or node.saved.wanted == @wanted.get(id)
   }
 }
 
 // What the engineer will read has to be what was seen, including every answer and its time.
-pub fn Audit.check_outcome(self, ride: RideState) {
+pub fn Audit.check_outcome(self, ride: ride_state.RideState) {
   for id, node in ride.agreement.nodes { expect node.saved.confirmed == @confirmed.get(id) }
   expect ride.agreement.cab() == @confirmed.values().first()
   for id, at in ride.learned_at { expect at == @confirmed_at.get(id) }
@@ -107,7 +108,7 @@ fn Audit.see_action(edit self, action: Action, now: Duration) {
     :withdraw(node, ride, cab) if ride == @ride and not @confirmed.has(node) => @withdraw(node, cab)
     :ask(node, ride) if ride == @ride => {
       @asked.add(node)
-      @questions.push(Question { node, asked_at: now })
+      @questions.push(ride_state.Question { node, asked_at: now })
       if @confirmed.get(node) is some(cab) { @answer(node, :given(cab, now)) }
     }
     :crash(node) => {
@@ -157,7 +158,7 @@ fn Audit.hear_of(edit self, node: NodeId, cab: Cab, now: Duration) {
   if @takeovers[node] > @node_count and not @proposed_since_retry.has(node) { @propose(node) }
 }
 
-fn Audit.answer(edit self, node: NodeId, answer: Answer) {
+fn Audit.answer(edit self, node: NodeId, answer: ride_state.Answer) {
   for edit question in @questions {
     if question.node == node and question.answer is :pending { question.answer = answer }
   }

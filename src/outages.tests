@@ -2,7 +2,8 @@
 // are withdrawn and replaced. These tests only look at what the engineer reads.
 import random { Rng }
 import ./scenario { parse }
-import ./simulator { RideState, run }
+import ./simulator { run }
+import ./ride_state
 
 // A scenario in which no node hears from another until `calm_at`. From then on `steady` can talk.
 data Outage {
@@ -69,7 +70,7 @@ fn Outage.replace_cabs(
   text
 }
 
-fn Outage.play(self, lines: Str, seed: Int) -> RideState {
+fn Outage.play(self, lines: Str, seed: Int) -> ride_state.RideState {
   run(parse(@text + lines), seed).rides["zoo"]
 }
 

@@ -5,6 +5,7 @@ import ./agreement { Agreement, Input, Packet, PacketId, Sent }
 import ./network { Network, random_duration }
 import ./protocol { Cab, NodeId }
 import ./scenario { Event, Ride, Scenario }
+import ./ride_state
 
 // A ride's position in `Simulation.rides`.
 pub type RideId = Int
@@ -24,126 +25,6 @@ fn is_sooner(first: Scheduled, second: Scheduled) -> Bool {
   (first.at, first.id) < (second.at, second.id)
 }
 
-pub type Answer = pending | given(cab: Cab, at: Duration) | crashed(at: Duration)
-
-pub data Question { node: NodeId, asked_at: Duration, answer: Answer = :pending }
-
-pub type RideState {
-  pub readonly agreement: Agreement,
-  pub readonly proposed_at: Duration? = none,  // This is the time of the earliest `propose`.
-  pub readonly learned_at: List<Duration?>,    // When each node confirmed the cab.
-  pub readonly questions: List<Question> = [],
-  // For each node, the place in `questions` before which none of its own is pending.
-  pending_from: List<Size>,
-}
-  claim @pending_from.size == @agreement.nodes.size
-  claim every start in @pending_from { start <= @questions.size }
-  claim every index, question in @questions {
-    if question.answer is :pending {
-      @pending_from.get(question.node) is some(start) and start <= index
-    }
-  }
-  // A question is only given its node's confirmed cab, and never waits once there is one.
-  claim every question in @questions {
-    question.node < @agreement.nodes.size
-      and question.answer.fits(@agreement.nodes[question.node].saved.confirmed)
-  }
-  // Nobody is told a different cab from anybody else, whichever node they ask and whenever.
-  claim every first in @questions {
-    every second in @questions {
-      if first.answer is :given(cab, _) and second.answer is :given(other, _) { cab == other }
-    }
-  }
-  // A node has a time of confirmation as soon as it has a cab.
-  claim @learned_at.size == @agreement.nodes.size and every id, node in @agreement.nodes {
-    (@learned_at[id] is none) == (node.saved.confirmed is none)
-  }
-  claim every method {
-    keeps_cabs_and_promises(old @agreement, @agreement)
-      and keeps_answers(old @questions, @questions)
-  }
-  // A node's time of confirmation never changes, even if it crashes.
-  claim every method {
-    @learned_at.size == old @learned_at.size
-      and every id, at in old @learned_at { at is none or @learned_at[id] == at }
-  }
-
-spec fn Answer.fits(self, confirmed: Cab?) -> Bool {
-  match self {
-    :pending => confirmed is none
-    :given(cab, _) => confirmed == cab
-    :crashed(_) => true
-  }
-}
-
-fn RideState.new(node_count: Size) -> RideState {
-  RideState {
-    agreement: Agreement(node_count),
-    learned_at: List.filled(node_count, none),
-    pending_from: List.filled(node_count, 0),
-  }
-}
-
-// When the first node confirmed the cab.
-pub fn RideState.confirmed_at(self) -> Duration? {
-  claim (result is none) == @agreement.nodes.all(node => node.saved.confirmed is none)
-  claim result is none or @learned_at.has(result)
-  claim every time in @learned_at {
-    if time is some(at) { result is some(first) and first <= at }
-  }
-
-  @learned_at.filter_map(at => at).min()
-}
-
-// From the earliest `propose` to the first confirmation. This is none if the ride has no cab.
-pub fn RideState.wait(self) -> Duration? {
-  confirmed_at = try @confirmed_at()
-  confirmed_at - (@proposed_at else panic("only a cab that was proposed is confirmed"))
-}
-
-fn RideState.ask(edit self, node: NodeId, now: Duration) {
-  known = @agreement.nodes[node].saved.confirmed
-  answer: Answer = if known is some(cab) { :given(cab, now) } else { :pending }
-  @questions.push(Question { node, asked_at: now, answer })
-}
-
-fn RideState.crash(edit self, node: NodeId, now: Duration) {
-  answer_pending(edit @questions, edit @pending_from[node], node, :crashed(now))
-}
-
-// Gives a node an input, and answers its questions if it learns the cab.
-fn RideState.step(edit self, node: NodeId, input: Input, now: Duration) -> Sent {
-  if input is :propose(_) { @proposed_at = @proposed_at else now }
-  knew_cab = @agreement.nodes[node].saved.confirmed is not none
-  sent = @agreement.step(node, input)
-  if not knew_cab and @agreement.nodes[node].saved.confirmed is some(cab) {
-    @learned_at[node] = now
-    answer_pending(edit @questions, edit @pending_from[node], node, :given(cab, now))
-  }
-
-  sent
-}
-
-// Moves `start` past the questions that it has seen, so that no node goes through one twice.
-fn answer_pending(edit questions: List<Question>, edit start: Size, node: NodeId, answer: Answer) {
-  proved require start <= questions.size
-  proved require every index, question in questions {
-    if question.node == node and question.answer is :pending { start <= index }
-  }
-
-  claim start == questions.size
-  claim questions == (old questions).map(question => {
-    is_answered = question.node == node and question.answer is :pending
-    if is_answered { Question { ..question, answer } } else { question }
-  })
-
-  for edit question in questions[start..] {
-    if question.node == node and question.answer is :pending { question.answer = answer }
-  }
-
-  start = questions.size
-}
-
 pub type Fate = delivered | lost | cut_off | receiver_down
 
 // Something that happened, for a trace.
@@ -157,7 +38,7 @@ pub type Note =
 pub type Simulation {
   pub readonly scenario: Scenario,
   pub readonly now: Duration = 0s,
-  pub readonly rides: Map<Ride, RideState>,
+  pub readonly rides: Map<Ride, ride_state.RideState>,
   pub readonly notes: List<Note> = [],  // These are from the latest `advance`.
   is_up: List<Bool>,
   // For each node, the rides that have a retry coming, with the `time_out` of each.
@@ -175,23 +56,10 @@ pub type Simulation {
   claim every method {
     every name, was in old @rides {
       @rides.get(name) is some(now)
-        and keeps_cabs_and_promises(was.agreement, now.agreement)
-        and keeps_answers(was.questions, now.questions)
+        and ride_state.keeps_cabs_and_promises(was.agreement, now.agreement)
+        and ride_state.keeps_answers(was.questions, now.questions)
     }
   }
-
-spec fn keeps_cabs_and_promises(was: Agreement, now: Agreement) -> Bool {
-  now.nodes.size == was.nodes.size and every id, node in was.nodes {
-    saved = now.nodes[id].saved
-    (node.saved.confirmed is none or saved.confirmed == node.saved.confirmed)
-      and not saved.acceptor.promised.is_older(node.saved.acceptor.promised)
-  }
-}
-
-spec fn keeps_answers(was: [Question], now: [Question]) -> Bool {
-  now.size >= was.size
-    and every index, question in was { question.answer is :pending or now[index] == question }
-}
 
 pub fn Simulation.new(scenario: Scenario, seed: Int) -> Simulation uses nothing {
   is_up = List.filled(scenario.nodes.size, true)
@@ -204,11 +72,11 @@ pub fn Simulation.new(scenario: Scenario, seed: Int) -> Simulation uses nothing 
 }
 
 // Every ride of the scenario, in the order of its first `propose` or `ask`.
-fn listed_rides(scenario: Scenario) -> Map<Ride, RideState> {
-  var rides = Map<Ride, RideState>()
+fn listed_rides(scenario: Scenario) -> Map<Ride, ride_state.RideState> {
+  var rides = Map<Ride, ride_state.RideState>()
   for event in scenario.events {
     if event.action is :propose(_, ride, _) | :ask(_, ride) and not rides.has(ride) {
-      rides[ride] = RideState(scenario.nodes.size)
+      rides[ride] = ride_state.RideState(scenario.nodes.size)
     }
   }
 
@@ -233,7 +101,7 @@ pub fn Simulation.advance(edit self) -> Bool uses nothing {
   match next.task {
     :play(event) => @play(event)
     :deliver(ride_id, packet_id, to) => @deliver(ride_id, packet_id, to)
-    :discard(ride_id, packet_id) => @rides.value_at(ride_id).agreement.discard(packet_id)
+    :discard(ride_id, packet_id) => @rides.value_at(ride_id).discard(packet_id)
     :time_out(ride_id, node) => @time_out(ride_id, node, next.id)
   }
 
@@ -299,12 +167,8 @@ fn Simulation.time_out(edit self, ride_id: RideId, node: NodeId, timer: TaskId) 
 }
 
 fn Simulation.step(edit self, ride_id: RideId, node: NodeId, input: Input) {
-  edit ride = @rides.value_at(ride_id)
-  knew_cab = ride.agreement.nodes[node].saved.confirmed is not none
-  sent = ride.step(node, input, @now)
-  if not knew_cab and ride.agreement.nodes[node].saved.confirmed is some(cab) {
-    @notes.push(:learned(ride_id, node, cab))
-  }
+  ride_state.Outcome { sent, learned } = @rides.value_at(ride_id).step(node, input, @now)
+  if learned is some(cab) { @notes.push(:learned(ride_id, node, cab)) }
 
   // Each of these may draw random numbers, so another order would change the run that a seed gives.
   if sent.packet is some(packet_id) { @send(ride_id, packet_id) }
