@@ -35,18 +35,24 @@ pub type Note =
   | idled(ride: RideId, node: NodeId)  // A retry was due, but the node had nothing to try for.
   | learned(ride: RideId, node: NodeId, cab: Cab)
 
+// A running timer names its `time_out`, so that one from before a crash can be ignored.
+type Timer = stopped | running(TaskId)
+
+// What a node runs on.
+type Machine {
+  is_up: Bool = true,
+  // The rides whose cab the node doesn't know, and that it's waiting on or has dealt with since it
+  // last started, each with its retry timer. Only these can have anything to lose in a crash. Even
+  // one with no timer may have a paused ballot or a refusal, which a withdrawal left behind.
+  open_rides: Map<RideId, Timer> = Map(),
+}
+
 pub type Simulation {
   pub readonly scenario: Scenario,
   pub readonly now: Duration = 0s,
   pub readonly rides: Map<Ride, ride_state.RideState>,
   pub readonly notes: List<Note> = [],  // These are from the latest `advance`.
-  is_up: List<Bool>,
-  // For each node, the rides that have a retry coming, with the `time_out` of each.
-  timers: List<Map<RideId, TaskId>>,
-  // For each node, the open rides that it has dealt with since it last started, while it wasn't
-  // waiting on them. A withdrawal can leave such a ride with a paused ballot or a refusal. The node
-  // has saved all that matters of the rest, so a restart only touches these and those with timers.
-  set_aside: List<Set<RideId>>,
+  machines: List<Machine>,              // There's one for each node.
   network: Network = Network(),
   rng: Rng,
   queue: Heap<Scheduled> = Heap(),
@@ -62,11 +68,9 @@ pub type Simulation {
   }
 
 pub fn Simulation.new(scenario: Scenario, seed: Int) -> Simulation uses nothing {
-  is_up = List.filled(scenario.nodes.size, true)
-  timers = List.filled(scenario.nodes.size, Map<RideId, TaskId>())
-  set_aside = List.filled(scenario.nodes.size, Set<RideId>())
+  machines = List.filled(scenario.nodes.size, Machine {})
   rides = listed_rides(scenario)
-  var simulation = Simulation { scenario, rides, is_up, timers, set_aside, rng: random.new(seed) }
+  var simulation = Simulation { scenario, rides, machines, rng: random.new(seed) }
   for event in scenario.events { simulation.schedule(event.at, :play(event)) }
   simulation
 }
@@ -121,17 +125,8 @@ fn Simulation.play(edit self, event: Event) {
     :propose(node, ride, cab) => @step(@id_of(ride), node, :propose(cab))
     :withdraw(node, ride, cab) => @step(@id_of(ride), node, :withdraw(cab))
     :ask(node, ride) => @ask(@id_of(ride), node)
-    :crash(node) => {
-      @is_up[node] = false
-      for ride_id in @timers[node].keys() { @rides.value_at(ride_id).crash(node, @now) }
-    }
-    :restart(node) => {
-      @is_up[node] = true
-      lost_timers = replace(edit @timers[node], Map())
-      unsaved = Set.of(lost_timers.keys()).union(@set_aside[node])
-      for ride_id in unsaved.keys().sorted() { @step(ride_id, node, :restart) }
-      @set_aside[node] = Set()
-    }
+    :crash(node) => @crash(node)
+    :restart(node) => @restart(node)
     :network(change) => @network.apply(change)
   }
 }
@@ -145,9 +140,25 @@ fn Simulation.ask(edit self, ride_id: RideId, node: NodeId) {
   @step(ride_id, node, :ask)
 }
 
+fn Simulation.crash(edit self, node: NodeId) {
+  @machines[node].is_up = false
+
+  // This finds every pending question, since an `ask` opens its ride, and until the next restart
+  // only the cab's confirmation closes it, which answers the question too.
+  for ride_id in @machines[node].open_rides.keys() { @rides.value_at(ride_id).crash(node, @now) }
+}
+
+fn Simulation.restart(edit self, node: NodeId) {
+  crashed = replace(edit @machines[node], Machine {})
+  for ride_id in crashed.open_rides.keys().sorted() { @step(ride_id, node, :restart) }
+
+  // A ride that it isn't waiting on has nothing more to lose, and would only slow each later crash.
+  @machines[node].open_rides.retain((_, timer) => timer is :running(_))
+}
+
 fn Simulation.deliver(edit self, ride_id: RideId, packet_id: PacketId, to: NodeId) {
   packet = @rides.value_at(ride_id).agreement.packets[packet_id]
-  fate = fate_on_arrival(@network.connects(packet.from, to), @is_up[to])
+  fate = fate_on_arrival(@network.connects(packet.from, to), @machines[to].is_up)
   @notes.push(:carried(ride_id, packet_id, packet, to, fate))
   if fate is :delivered { @step(ride_id, to, :receive(packet_id)) }
 }
@@ -158,9 +169,10 @@ table fate_on_arrival(is_connected: Bool, is_up: Bool) -> Fate {
   true  | true  => :delivered
 }
 
-fn Simulation.time_out(edit self, ride_id: RideId, node: NodeId, timer: TaskId) {
-  if not @is_up[node] or @timers[node].get(ride_id) != timer { return }
-  @timers[node].swap_remove(ride_id)
+fn Simulation.time_out(edit self, ride_id: RideId, node: NodeId, task_id: TaskId) {
+  edit machine = @machines[node]
+  if not machine.is_up or machine.open_rides.get(ride_id) != :running(task_id) { return }
+  machine.open_rides[ride_id] = :stopped
   is_waiting = @rides.value_at(ride_id).agreement.nodes[node].is_waiting()
   @notes.push(if is_waiting { :retried(ride_id, node) } else { :idled(ride_id, node) })
   @step(ride_id, node, :retry)
@@ -168,11 +180,14 @@ fn Simulation.time_out(edit self, ride_id: RideId, node: NodeId, timer: TaskId) 
 
 fn Simulation.step(edit self, ride_id: RideId, node: NodeId, input: Input) {
   ride_state.Outcome { sent, learned } = @rides.value_at(ride_id).step(node, input, @now)
-  if learned is some(cab) { @notes.push(:learned(ride_id, node, cab)) }
+  if learned is some(cab) {
+    @notes.push(:learned(ride_id, node, cab))
+    @machines[node].open_rides.swap_remove(ride_id)
+  }
 
   // Each of these may draw random numbers, so another order would change the run that a seed gives.
   if sent.packet is some(packet_id) { @send(ride_id, packet_id) }
-  @update_timer(ride_id, node)
+  @keep_open(ride_id, node)
   if sent.follow_up is some(packet_id) { @send(ride_id, packet_id) }
 }
 
@@ -200,17 +215,16 @@ fn Simulation.send(edit self, ride_id: RideId, packet_id: PacketId) {
   @schedule(longest, :discard(ride_id, packet_id))
 }
 
-// A node that's waiting on the ride always has a timer, and a withdrawal leaves that running.
-fn Simulation.update_timer(edit self, ride_id: RideId, node: NodeId) {
+// Keeps the ride open at a node that doesn't know its cab. One that's waiting on the ride always
+// has a timer running, and a withdrawal doesn't stop that.
+fn Simulation.keep_open(edit self, ride_id: RideId, node: NodeId) {
   state = @rides.value_at(ride_id).agreement.nodes[node]
-  if state.saved.confirmed is not none {
-    @timers[node].swap_remove(ride_id)
-  } else if not state.is_waiting() {
-    @set_aside[node].add(ride_id)
-  } else if not @timers[node].has(ride_id) {
-    // The wait is random, so that rival proposers don't keep interrupting each other.
-    patience = state.patience(@scenario.first_wait)
-    timer = @schedule(random_duration(patience, patience * 2, edit @rng), :time_out(ride_id, node))
-    @timers[node][ride_id] = timer
-  }
+  if state.saved.confirmed is not none { return }
+  timer = @machines[node].open_rides.get_or_insert(ride_id, :stopped)
+  if timer is :running(_) or not state.is_waiting() { return }
+
+  // The wait is random, so that rival proposers don't keep interrupting each other.
+  patience = state.patience(@scenario.first_wait)
+  task_id = @schedule(random_duration(patience, patience * 2, edit @rng), :time_out(ride_id, node))
+  @machines[node].open_rides[ride_id] = :running(task_id)
 }
