@@ -1,9 +1,9 @@
 // Audits one ride of a run, from the scenario's events and what crossed the network. It's written
 // from the spec, and calls none of the nodes' rules.
 import ./protocol { Ballot, Cab, Message, NodeId, Proposal }
+import ./ride_state { Answer, Question, RideState }
 import ./scenario { Action, Ride }
 import ./simulator { Note, RideId }
-import ./ride_state
 
 pub type Audit {
   ride_id: RideId,
@@ -32,7 +32,7 @@ pub type Audit {
   acceptors: Map<Proposal, Set<NodeId>> = Map(),
   confirmed: Map<NodeId, Cab> = Map(),
   confirmed_at: Map<NodeId, Duration> = Map(),
-  questions: List<ride_state.Question> = [],
+  questions: List<Question> = [],
 }
 
 pub fn Audit.new(ride_id: RideId, ride: Ride, node_count: Int) -> Audit {
@@ -58,14 +58,14 @@ pub fn Audit.see(edit self, note: Note, now: Duration) {
   }
 }
 
-pub fn Audit.check_wanted(self, ride: ride_state.RideState) {
+pub fn Audit.check_wanted(self, ride: RideState) {
   for id, node in ride.agreement.nodes {
     expect @confirmed.has(id) or node.saved.wanted == @wanted.get(id)
   }
 }
 
 // What the engineer will read has to be what was seen, including every answer and its time.
-pub fn Audit.check_outcome(self, ride: ride_state.RideState) {
+pub fn Audit.check_outcome(self, ride: RideState) {
   for id, node in ride.agreement.nodes { expect node.saved.confirmed == @confirmed.get(id) }
   expect ride.agreement.cab() == @confirmed.values().first()
   for id, at in ride.learned_at { expect at == @confirmed_at.get(id) }
@@ -108,7 +108,7 @@ fn Audit.see_action(edit self, action: Action, now: Duration) {
     :withdraw(node, ride, cab) if ride == @ride and not @confirmed.has(node) => @withdraw(node, cab)
     :ask(node, ride) if ride == @ride => {
       @asked.add(node)
-      @questions.push(ride_state.Question { node, asked_at: now })
+      @questions.push(Question { node, asked_at: now })
       if @confirmed.get(node) is some(cab) { @answer(node, :given(cab, now)) }
     }
     :crash(node) => {
@@ -158,7 +158,7 @@ fn Audit.hear_of(edit self, node: NodeId, cab: Cab, now: Duration) {
   if @takeovers[node] > @node_count and not @proposed_since_retry.has(node) { @propose(node) }
 }
 
-fn Audit.answer(edit self, node: NodeId, answer: ride_state.Answer) {
+fn Audit.answer(edit self, node: NodeId, answer: Answer) {
   for edit question in @questions {
     if question.node == node and question.answer is :pending { question.answer = answer }
   }

@@ -1,9 +1,9 @@
 // Plays outages of any length. After each, a bare majority can talk steadily while the ride's cabs
 // are withdrawn and replaced. These tests only look at what the engineer reads.
 import random { Rng }
+import ./ride_state { RideState }
 import ./scenario { parse }
 import ./simulator { run }
-import ./ride_state
 
 // A scenario in which no node hears from another until `calm_at`. From then on `steady` can talk.
 data Outage {
@@ -70,7 +70,7 @@ fn Outage.replace_cabs(
   text
 }
 
-fn Outage.play(self, lines: Str, seed: Int) -> ride_state.RideState {
+fn Outage.play(self, lines: Str, seed: Int) -> RideState {
   run(parse(@text + lines), seed).rides["zoo"]
 }
 

@@ -1,10 +1,10 @@
 // Describes a run, or the runs of many seeds, for the engineer.
 import unicode
+import ./ride_state { Answer, RideState }
 import ./scenario { Expectation }
 import ./simulator { Simulation }
 import ./tally { Count, RideTally, Seeds, Spread, Tally }
 import ./verdict { holds }
-import ./ride_state
 
 // A table of the cab that each ride got, the answer to each `ask`, and how each expectation fared.
 pub fn summary(ended: Simulation) -> Text {
@@ -65,7 +65,7 @@ fn expectation_line(expectation: Expectation, outcome: Str) -> Text {
   "line {expectation.line_number}: {expectation.text}: {outcome}\n"
 }
 
-fn ride_row(name: Str, ride: ride_state.RideState, names: [Text]) -> List<Text> {
+fn ride_row(name: Str, ride: RideState, names: [Text]) -> List<Text> {
   cab = ride.agreement.cab() else return [name, "-", "still waiting"]
   confirmed_at = ride.confirmed_at() else panic("the first confirmation is always timed")
   informed = ride.agreement.nodes.filter(node => node.saved.confirmed == cab)
@@ -84,7 +84,7 @@ fn answer_lines(ended: Simulation) -> Text {
   lines
 }
 
-fn answer_text(answer: ride_state.Answer) -> Text {
+fn answer_text(answer: Answer) -> Text {
   match answer {
     :pending => "no answer"
     :given(cab, at) => "{cab}, at {timestamp(at)}"

@@ -1,14 +1,14 @@
 // What a run records of one ride, beside its agreement: when it was proposed and confirmed, and the
 // questions that were asked about it.
-import ./agreement
-import ./protocol
+import ./agreement { Agreement, Input, PacketId, Sent }
+import ./protocol { Cab, NodeId }
 
-pub type Answer = pending | given(cab: protocol.Cab, at: Duration) | crashed(at: Duration)
+pub type Answer = pending | given(cab: Cab, at: Duration) | crashed(at: Duration)
 
-pub data Question { node: protocol.NodeId, asked_at: Duration, answer: Answer = :pending }
+pub data Question { node: NodeId, asked_at: Duration, answer: Answer = :pending }
 
 pub type RideState {
-  pub readonly agreement: agreement.Agreement,
+  pub readonly agreement: Agreement,
   pub readonly proposed_at: Duration? = none,  // This is the time of the earliest `propose`.
   pub readonly learned_at: List<Duration?>,    // When each node confirmed the cab.
   pub readonly questions: List<Question> = [],
@@ -47,7 +47,7 @@ pub type RideState {
       and every id, at in old @learned_at { at is none or @learned_at[id] == at }
   }
 
-spec fn Answer.fits(self, confirmed: protocol.Cab?) -> Bool {
+spec fn Answer.fits(self, confirmed: Cab?) -> Bool {
   match self {
     :pending => confirmed is none
     :given(cab, _) => confirmed == cab
@@ -57,7 +57,7 @@ spec fn Answer.fits(self, confirmed: protocol.Cab?) -> Bool {
 
 pub fn RideState.new(node_count: Size) -> RideState {
   RideState {
-    agreement: agreement.Agreement(node_count),
+    agreement: Agreement(node_count),
     learned_at: List.filled(node_count, none),
     pending_from: List.filled(node_count, 0),
   }
@@ -80,26 +80,21 @@ pub fn RideState.wait(self) -> Duration? {
   confirmed_at - (@proposed_at else panic("only a cab that was proposed is confirmed"))
 }
 
-pub fn RideState.ask(edit self, node: protocol.NodeId, now: Duration) {
+pub fn RideState.ask(edit self, node: NodeId, now: Duration) {
   known = @agreement.nodes[node].saved.confirmed
   answer: Answer = if known is some(cab) { :given(cab, now) } else { :pending }
   @questions.push(Question { node, asked_at: now, answer })
 }
 
-pub fn RideState.crash(edit self, node: protocol.NodeId, now: Duration) {
+pub fn RideState.crash(edit self, node: NodeId, now: Duration) {
   answer_pending(edit @questions, edit @pending_from[node], node, :crashed(now))
 }
 
 // What came of one input: the packets that the node sent, and the cab if it has just confirmed it.
-pub data Outcome { sent: agreement.Sent, learned: protocol.Cab? = none }
+pub data Outcome { sent: Sent, learned: Cab? = none }
 
 // Gives a node an input, and answers its questions if it learns the cab.
-pub fn RideState.step(
-  edit self,
-  node: protocol.NodeId,
-  input: agreement.Input,
-  now: Duration,
-) -> Outcome {
+pub fn RideState.step(edit self, node: NodeId, input: Input, now: Duration) -> Outcome {
   if input is :propose(_) { @proposed_at = @proposed_at else now }
   sent = @agreement.step(node, input)
   if @learned_at[node] is none and @agreement.nodes[node].saved.confirmed is some(cab) {
@@ -111,15 +106,10 @@ pub fn RideState.step(
   Outcome { sent }
 }
 
-pub fn RideState.discard(edit self, packet_id: agreement.PacketId) { @agreement.discard(packet_id) }
+pub fn RideState.discard(edit self, packet_id: PacketId) { @agreement.discard(packet_id) }
 
 // Moves `start` past the questions that it has seen, so that no node goes through one twice.
-fn answer_pending(
-  edit questions: List<Question>,
-  edit start: Size,
-  node: protocol.NodeId,
-  answer: Answer,
-) {
+fn answer_pending(edit questions: List<Question>, edit start: Size, node: NodeId, answer: Answer) {
   proved require start <= questions.size
   proved require every index, question in questions {
     if question.node == node and question.answer is :pending { start <= index }
@@ -138,7 +128,7 @@ fn answer_pending(
   start = questions.size
 }
 
-pub spec fn keeps_cabs_and_promises(was: agreement.Agreement, now: agreement.Agreement) -> Bool {
+pub spec fn keeps_cabs_and_promises(was: Agreement, now: Agreement) -> Bool {
   now.nodes.size == was.nodes.size and every id, node in was.nodes {
     saved = now.nodes[id].saved
     (node.saved.confirmed is none or saved.confirmed == node.saved.confirmed)

@@ -1,11 +1,11 @@
 // Plays a scenario in simulated time. Every choice comes from the seed, so a run can be repeated.
 // `uses nothing` keeps the real clock and the machine's random numbers out.
 import random { Rng }
-import ./agreement { Agreement, Input, Packet, PacketId, Sent }
+import ./agreement { Agreement, Input, Packet, PacketId }
 import ./network { Network, random_duration }
 import ./protocol { Cab, NodeId }
+import ./ride_state { Outcome, RideState, keeps_answers, keeps_cabs_and_promises }
 import ./scenario { Event, Ride, Scenario }
-import ./ride_state
 
 // A ride's position in `Simulation.rides`.
 pub type RideId = Int
@@ -50,7 +50,7 @@ type Machine {
 pub type Simulation {
   pub readonly scenario: Scenario,
   pub readonly now: Duration = 0s,
-  pub readonly rides: Map<Ride, ride_state.RideState>,
+  pub readonly rides: Map<Ride, RideState>,
   pub readonly notes: List<Note> = [],  // These are from the latest `advance`.
   machines: List<Machine>,              // There's one for each node.
   network: Network = Network(),
@@ -62,8 +62,8 @@ pub type Simulation {
   claim every method {
     every name, was in old @rides {
       @rides.get(name) is some(now)
-        and ride_state.keeps_cabs_and_promises(was.agreement, now.agreement)
-        and ride_state.keeps_answers(was.questions, now.questions)
+        and keeps_cabs_and_promises(was.agreement, now.agreement)
+        and keeps_answers(was.questions, now.questions)
     }
   }
 
@@ -76,11 +76,11 @@ pub fn Simulation.new(scenario: Scenario, seed: Int) -> Simulation uses nothing 
 }
 
 // Every ride of the scenario, in the order of its first `propose` or `ask`.
-fn listed_rides(scenario: Scenario) -> Map<Ride, ride_state.RideState> {
-  var rides = Map<Ride, ride_state.RideState>()
+fn listed_rides(scenario: Scenario) -> Map<Ride, RideState> {
+  var rides = Map<Ride, RideState>()
   for event in scenario.events {
     if event.action is :propose(_, ride, _) | :ask(_, ride) and not rides.has(ride) {
-      rides[ride] = ride_state.RideState(scenario.nodes.size)
+      rides[ride] = RideState(scenario.nodes.size)
     }
   }
 
@@ -179,7 +179,7 @@ fn Simulation.time_out(edit self, ride_id: RideId, node: NodeId, task_id: TaskId
 }
 
 fn Simulation.step(edit self, ride_id: RideId, node: NodeId, input: Input) {
-  ride_state.Outcome { sent, learned } = @rides.value_at(ride_id).step(node, input, @now)
+  Outcome { sent, learned } = @rides.value_at(ride_id).step(node, input, @now)
   if learned is some(cab) {
     @notes.push(:learned(ride_id, node, cab))
     @machines[node].open_rides.swap_remove(ride_id)

@@ -1,9 +1,9 @@
 // Plays a scenario with many seeds, and adds up what came of the runs.
 import ./protocol { Cab }
+import ./ride_state { RideState }
 import ./scenario { Ride, Scenario }
 import ./simulator { Simulation, run }
 import ./verdict { Verdict, holds, is_met, judge, worse }
-import ./ride_state
 
 pub data Seeds { first: Int, last: Int } where first <= last
 
@@ -86,7 +86,7 @@ pub type RideTally {
   longest: (Duration, Int)? = none,  // The longest wait, and the first seed to give it.
 }
 
-fn RideTally.add(edit self, ride: ride_state.RideState, seed: Int) {
+fn RideTally.add(edit self, ride: RideState, seed: Int) {
   cab = ride.agreement.cab() else {
     @left_waiting = one_more(@left_waiting, seed)
     return
