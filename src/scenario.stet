@@ -42,12 +42,17 @@ pub type Scenario {
 
 pub data Invalid { line_number: Int, reason: Text }
 
+// What's wrong with the line that's being read or checked.
+type Mistake { reason: Text }
+
+fn Mistake.on_line(self, line_number: Int) -> Invalid { Invalid { line_number, reason: @reason } }
+
 pub fn parse(source: Str) -> Scenario uses nothing {
   var draft = Draft {}
   for index, line in split_lines(source) {
     line_number = index + 1
     draft.read_line(read_words(line), line_number) catch mistake {
-      fail Invalid { line_number, reason: mistake.reason }
+      fail mistake.on_line(line_number)
     }
   }
 
@@ -63,8 +68,7 @@ pub fn parse(source: Str) -> Scenario uses nothing {
     expectations: draft.expectations,
   }
 
-  scenario.check_timeline()
-  scenario.check_expectations()
+  scenario.check()
   scenario
 }
 

@@ -1,9 +1,6 @@
 // Reads each line of a scenario by itself, from its characters to its meaning.
 part of scenario
 
-// What's wrong with the line that's being read.
-type Mistake { reason: Text }
-
 type Draft {
   nodes: Set<Text> = Set(),
   events: List<Event> = [],
