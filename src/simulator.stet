@@ -14,7 +14,8 @@ pub type RideId = Int
 type TaskId = Int
 
 type Task =
-  | play(Event)
+  // This is a position in `Scenario.events`, since whole events would make the queue slow.
+  | play(event: Size)
   | deliver(ride: RideId, packet: PacketId, to: NodeId)
   | discard(ride: RideId, packet: PacketId)
   | time_out(ride: RideId, node: NodeId)
@@ -71,7 +72,7 @@ pub fn Simulation.new(scenario: Scenario, seed: Int) -> Simulation uses nothing 
   machines = List.filled(scenario.nodes.size, Machine {})
   rides = listed_rides(scenario)
   var simulation = Simulation { scenario, rides, machines, rng: random.new(seed) }
-  for event in scenario.events { simulation.schedule(event.at, :play(event)) }
+  for index, event in scenario.events { simulation.schedule(event.at, :play(index)) }
   simulation
 }
 
@@ -103,7 +104,7 @@ pub fn Simulation.advance(edit self) -> Bool uses nothing {
   if next.at >= @scenario.end { return false }
   @now = next.at
   match next.task {
-    :play(event) => @play(event)
+    :play(index) => @play(@scenario.events[index])
     :deliver(ride_id, packet_id, to) => @deliver(ride_id, packet_id, to)
     :discard(ride_id, packet_id) => @rides.value_at(ride_id).discard(packet_id)
     :time_out(ride_id, node) => @time_out(ride_id, node, next.id)
