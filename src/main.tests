@@ -1,7 +1,9 @@
 // These tests run the real main on a simulated machine.
 import random
-import server/scenarios { CommandResult, run_command, write_file }
+import server/scenarios { CommandResult, run_command }
 import ./onlooker { due_exit_code, due_outcomes, due_tables, random_wish, rough_scenario, watch }
+
+with scenarios
 
 const split = """
   nodes a b c
@@ -11,42 +13,43 @@ const split = """
   at 1s propose b airport blue
   """
 
-fn with_tool(scene: fn()) {
-  scenarios.run(main, autostart: false, files: [("split", split)], scene)
+// Runs one command on a new machine, which has these files.
+fn run_tool(arguments: Str, input: Str = "", files: [(Str, [u8])] = []) -> CommandResult {
+  var outcome: CommandResult? = none
+  scenarios.run(main, autostart: false, files: files, () => {
+    outcome = run_command(arguments, input: input)
+  })
+
+  outcome else panic("the command didn't run")
 }
 
 fn refusal(message: Str) -> CommandResult {
   CommandResult { exit_code: 2, stderr: "rides: {message}\n" }
 }
 
-test "prints each ride's cab" with scenarios {
+test "prints each ride's cab" {
   stdout = """
     ride     cab   confirmed at  known to
     zoo      red   0.040s        a b c
     airport  blue  1.040s        b c
 
     """
-  with_tool(() => {
-    expect run_command("split") == CommandResult { stdout }
-    expect run_command("", input: split) == CommandResult { stdout }
-    expect run_command("", input: "\u{feff}" + split.replace("\n", "\r\n"))
-      == CommandResult { stdout }
-  })
+  expect run_tool("split", files: [("split", split)]) == CommandResult { stdout }
+  expect run_tool("", split) == CommandResult { stdout }
+  expect run_tool("", "\u{feff}" + split.replace("\n", "\r\n")) == CommandResult { stdout }
 }
 
-test "exits with 1 if a ride is still waiting" with scenarios {
+test "exits with 1 if a ride is still waiting" {
   stdout = """
     ride  cab  confirmed at   known to
     zoo   -    still waiting
 
     """
-  with_tool(() => {
-    expect run_command("", input: "nodes a b\nat 0s crash b\nat 0s propose a zoo red")
-      == CommandResult { exit_code: 1, stdout }
-  })
+  expect run_tool("", "nodes a b\nat 0s crash b\nat 0s propose a zoo red")
+    == CommandResult { exit_code: 1, stdout }
 }
 
-test "exits with 1 even if the other rides got their cabs" with scenarios {
+test "exits with 1 even if the other rides got their cabs" {
   stdout = """
     ride     cab   confirmed at   known to
     zoo      red   0.040s         a b c
@@ -54,40 +57,30 @@ test "exits with 1 even if the other rides got their cabs" with scenarios {
     pier     -     still waiting
 
     """
-  with_tool(() => {
-    expect run_command("", input: "{split}\nat 2s propose a pier green")
-      == CommandResult { exit_code: 1, stdout }
-  })
+  expect run_tool("", "{split}\nat 2s propose a pier green")
+    == CommandResult { exit_code: 1, stdout }
 }
 
-test "the same seed repeats a run, and another varies it" with scenarios {
+test "the same seed repeats a run, and another varies it" {
   input = "nodes a b c\nat 0s loss 30%\nat 0s propose a zoo red\nat 0s propose b zoo blue"
-  with_tool(() => {
-    first = run_command("--seed 7", input: input)
-    expect run_command("--seed 7", input: input) == first
-    expect run_command("--seed 8", input: input) != first
-    expect run_command("--trace", input: input) == run_command("--trace --seed 1", input: input)
-  })
+  first = run_tool("--seed 7", input)
+  expect run_tool("--seed 7", input) == first
+  expect run_tool("--seed 8", input) != first
+  expect run_tool("--trace", input) == run_tool("--trace --seed 1", input)
 }
 
-test "exits with 2 for a scenario that it can't use" with scenarios {
-  with_tool(() => {
-    write_file("binary", [0xff])
-    expect run_command("binary") == refusal("the scenario isn't UTF-8")
-    expect run_command("missing") == refusal("\"missing\": no such file or folder")
-    expect run_command("", input: "nodes a\nat 1s crash b")
-      == refusal("line 2: there's no node called b")
-  })
+test "exits with 2 for a scenario that it can't use" {
+  expect run_tool("binary", files: [("binary", [0xff])]) == refusal("the scenario isn't UTF-8")
+  expect run_tool("missing") == refusal("\"missing\": no such file or folder")
+  expect run_tool("", "nodes a\nat 1s crash b") == refusal("line 2: there's no node called b")
 }
 
-test "exits with 2 for an option that it can't use" with scenarios {
-  with_tool(() => {
-    result = run_command(each("split --seed x", "split --fast"))
-    expect result.exit_code == 2 and result.stdout == "" and result.stderr != ""
-  })
+test "exits with 2 for an option that it can't use" {
+  result = run_tool(each("split --seed x", "split --fast"), files: [("split", split)])
+  expect result.exit_code == 2 and result.stdout == "" and result.stderr != ""
 }
 
-test "a trace shows a proposer carrying another's cab forward" with scenarios {
+test "a trace shows a proposer carrying another's cab forward" {
   input = """
     nodes a b
     at 0s delay 10ms
@@ -123,36 +116,30 @@ test "a trace shows a proposer carrying another's cab forward" with scenarios {
     zoo   red  0.065s        a b
 
     """
-  with_tool(() => {
-    expect run_command("--trace", input: input) == CommandResult { stdout }
-  })
+  expect run_tool("--trace", input) == CommandResult { stdout }
 }
 
-test "a trace says why a message didn't arrive, and who retried" with scenarios {
+test "a trace says why a message didn't arrive, and who retried" {
   (fault, remark) = each(
     ("loss 100%", "(lost)"),
     ("split a | b", "(lost to the split)"),
     ("crash b", "(lost, as the node is down)"),
   )
   input = "nodes a b\nend 250ms\nat 0s {fault}\nat 0s propose a zoo red"
-  with_tool(() => {
-    stdout = run_command("--trace", input: input).stdout
-    expect stdout.contains("zoo: a -> b prepare 1.a {remark}\n")
-    expect stdout.contains("zoo: a retries\n")
-  })
+  stdout = run_tool("--trace", input).stdout
+  expect stdout.contains("zoo: a -> b prepare 1.a {remark}\n")
+  expect stdout.contains("zoo: a retries\n")
 }
 
-test "a trace shows a node finding out a cab that it missed" with scenarios {
+test "a trace shows a node finding out a cab that it missed" {
   input = "{split}\nat 2s heal\nat 3s ask a airport"
-  with_tool(() => {
-    stdout = run_command("--trace", input: input).stdout
-    expect stdout.contains("3.010s    airport: a -> b inquire\n")
-    expect stdout.contains("3.020s    airport: a confirms blue\n")
-    expect stdout.ends_with("asked a about airport at 3.000s: blue, at 3.020s\n")
-  })
+  stdout = run_tool("--trace", input).stdout
+  expect stdout.contains("3.010s    airport: a -> b inquire\n")
+  expect stdout.contains("3.020s    airport: a confirms blue\n")
+  expect stdout.ends_with("asked a about airport at 3.000s: blue, at 3.020s\n")
 }
 
-test "lists the expectations after the report, as they were written" with scenarios {
+test "lists the expectations after the report, as they were written" {
   input = """
     nodes a b c
     expect airport gets red
@@ -189,12 +176,10 @@ test "lists the expectations after the report, as they were written" with scenar
     line 18: expect airport gets blue red: held
 
     """
-  with_tool(() => {
-    expect run_command("", input: input) == CommandResult { stdout }
-  })
+  expect run_tool("", input) == CommandResult { stdout }
 }
 
-test "exits with 4 if an expectation failed, even if a ride is still waiting" with scenarios {
+test "exits with 4 if an expectation failed, even if a ride is still waiting" {
   input = """
     nodes a b c
     at 2s propose b zoo blue
@@ -234,31 +219,25 @@ test "exits with 4 if an expectation failed, even if a ride is still waiting" wi
     line 18: expect pier within 1h: failed
 
     """
-  with_tool(() => {
-    expect run_command("", input: input) == CommandResult { exit_code: 4, stdout }
-  })
+  expect run_tool("", input) == CommandResult { exit_code: 4, stdout }
 }
 
-test "expectations follow a trace too, and a ride may be expected to wait" with scenarios {
+test "expectations follow a trace too, and a ride may be expected to wait" {
   input = "{split}\nat 2s propose a pier green\nend 3s"
   options = each("", "--trace")
-  with_tool(() => {
-    plain = run_command(options, input: input)
-    expect plain.exit_code == 1
-    expect run_command(options, input: "{input}\nexpect pier waiting")
-      == CommandResult { stdout: "{plain.stdout}\nline 8: expect pier waiting: held\n" }
-  })
+  plain = run_tool(options, input)
+  expect plain.exit_code == 1
+  expect run_tool(options, "{input}\nexpect pier waiting")
+    == CommandResult { stdout: "{plain.stdout}\nline 8: expect pier waiting: held\n" }
 }
 
-test "exits with 2 for an expectation of another ride's cab" with scenarios {
+test "exits with 2 for an expectation of another ride's cab" {
   input =
     "nodes a b c\nat 0s propose a zoo red\nat 0s propose b pier blue\nexpect zoo gets red blue"
-  with_tool(() => {
-    expect run_command("", input: input) == refusal("line 4: blue isn't proposed for zoo")
-  })
+  expect run_tool("", input) == refusal("line 4: blue isn't proposed for zoo")
 }
 
-test "--runs 1 prints the overview too, where a ride may be expected to wait" with scenarios {
+test "--runs 1 prints the overview too, where a ride may be expected to wait" {
   input = """
     nodes a b c
     at 0s delay 10ms
@@ -282,12 +261,10 @@ test "--runs 1 prints the overview too, where a ride may be expected to wait" wi
     line 7: expect zoo waiting: held
 
     """
-  with_tool(() => {
-    expect run_command("--runs 1", input: input) == CommandResult { stdout }
-  })
+  expect run_tool("--runs 1", input) == CommandResult { stdout }
 }
 
-test "--runs counts up from --seed, and waiting at a time doesn't excuse a ride" with scenarios {
+test "--runs counts up from --seed, and waiting at a time doesn't excuse a ride" {
   input = """
     nodes a b c
     at 0s delay 10ms
@@ -311,12 +288,10 @@ test "--runs counts up from --seed, and waiting at a time doesn't excuse a ride"
     line 7: expect zoo waiting at 4s: held
 
     """
-  with_tool(() => {
-    expect run_command("--seed -2 --runs 6", input: input) == CommandResult { exit_code: 1, stdout }
-  })
+  expect run_tool("--seed -2 --runs 6", input) == CommandResult { exit_code: 1, stdout }
 }
 
-test "--runs counts each expectation's failures over a thousand rush hours" with scenarios {
+test "--runs counts each expectation's failures over a thousand rush hours" {
   input = """
     # Rival proposers on a bad network. Which cabs win depends on the seed.
     nodes north south east west depot
@@ -365,13 +340,11 @@ test "--runs counts each expectation's failures over a thousand rush hours" with
     line 25: expect airport known to west by 7s: held
 
     """
-  with_tool(() => {
-    write_file("rush-hour.txt", input)
-    expect run_command("rush-hour.txt --runs 1000") == CommandResult { exit_code: 4, stdout }
-  })
+  expect run_tool("rush-hour.txt --runs 1000", files: [("rush-hour.txt", input)])
+    == CommandResult { exit_code: 4, stdout }
 }
 
-test "--runs lists the most common cab first, and still waiting last" with scenarios {
+test "--runs lists the most common cab first, and still waiting last" {
   input = """
     nodes a b c
     at 0s loss 50%
@@ -393,13 +366,10 @@ test "--runs lists the most common cab first, and still waiting last" with scena
     zoo   0.064s         0.175s  0.236s   36
 
     """
-  with_tool(() => {
-    expect run_command("--seed 35 --runs 12", input: input)
-      == CommandResult { exit_code: 1, stdout }
-  })
+  expect run_tool("--seed 35 --runs 12", input) == CommandResult { exit_code: 1, stdout }
 }
 
-test "--runs may reach the largest seed, and a scenario needn't have a ride" with scenarios {
+test "--runs may reach the largest seed, and a scenario needn't have a ride" {
   stdout = """
     seeds 9223372036854775806 to 9223372036854775807
 
@@ -408,13 +378,10 @@ test "--runs may reach the largest seed, and a scenario needn't have a ride" wit
     ride  shortest wait  median  longest  longest seed
 
     """
-  with_tool(() => {
-    expect run_command("--seed 9223372036854775806 --runs 2", input: "nodes a")
-      == CommandResult { stdout }
-  })
+  expect run_tool("--seed 9223372036854775806 --runs 2", "nodes a") == CommandResult { stdout }
 }
 
-test "exits with 2 for a --runs that it can't use" with scenarios {
+test "exits with 2 for a --runs that it can't use" {
   (options, reason) = each(
     ("--runs 0", "--runs can't be below 1"),
     ("--seed -9223372036854775808 --runs -9223372036854775808", "--runs can't be below 1"),
@@ -423,10 +390,8 @@ test "exits with 2 for a --runs that it can't use" with scenarios {
     ("--runs 1 --trace", "--runs can't be used with --trace"),
     ("--runs 1.5", "--runs"),
   )
-  with_tool(() => {
-    result = run_command(options, input: "nodes a b c\nat 0s propose a zoo red")
-    expect result.exit_code == 2 and result.stdout == "" and result.stderr.contains(reason)
-  })
+  result = run_tool(options, "nodes a b c\nat 0s propose a zoo red")
+  expect result.exit_code == 2 and result.stdout == "" and result.stderr.contains(reason)
 }
 
 // Plays a random scenario with random expectations, under `--runs` and then one seed at a time.
@@ -444,7 +409,7 @@ fn check_against_onlooker(case: Int) {
     "failed in {failing.size} of {count}, first with seed {lowest}"
   })
 
-  expect run_command("--seed {first} --runs {count}", input: input) == CommandResult {
+  expect run_tool("--seed {first} --runs {count}", input) == CommandResult {
     exit_code: due_exit_code(runs, wishes),
     stdout: "seeds {first} to {first + count - 1}\n\n{due_tables(runs)}{totals}",
   }
@@ -456,21 +421,19 @@ fn check_against_onlooker(case: Int) {
       if failing.has(seed) { "failed" } else { "held" }
     })
 
-    expect run_command(options, input: input) == CommandResult {
+    expect run_tool(options, input) == CommandResult {
       exit_code: due_exit_code([runs[seed - first]], wishes),
-      stdout: run_command(options, input: bare).stdout + outcomes,
+      stdout: run_tool(options, bare).stdout + outcomes,
     }
   }
 }
 
-test "expectations only watch, and --runs counts what each seed gives alone" with scenarios {
+test "expectations only watch, and --runs counts what each seed gives alone" {
   set_time_limit(120s)
-  with_tool(() => {
-    for case in 0..300 { check_against_onlooker(case) }
-  })
+  for case in 0..300 { check_against_onlooker(case) }
 }
 
-test "another cab wins a ride whose first was withdrawn" with scenarios {
+test "another cab wins a ride whose first was withdrawn" {
   input = """
     nodes a b c
     at 0s delay 10ms
@@ -488,12 +451,10 @@ test "another cab wins a ride whose first was withdrawn" with scenarios {
     asked a about zoo at 11.000s: blue, at 11.000s
 
     """
-  with_tool(() => {
-    expect run_command("", input: input) == CommandResult { stdout }
-  })
+  expect run_tool("", input) == CommandResult { stdout }
 }
 
-test "a ride with nothing left on offer is still waiting, with every seed" with scenarios {
+test "a ride with nothing left on offer is still waiting, with every seed" {
   input = """
     nodes a b c
     at 0s delay 10ms
@@ -515,12 +476,10 @@ test "a ride with nothing left on offer is still waiting, with every seed" with 
     line 7: expect zoo waiting: held
 
     """
-  with_tool(() => {
-    expect run_command("--runs 20", input: input) == CommandResult { stdout }
-  })
+  expect run_tool("--runs 20", input) == CommandResult { stdout }
 }
 
-test "a withdrawal stops a ballot, and the nodes that took its cab over" with scenarios {
+test "a withdrawal stops a ballot, and the nodes that took its cab over" {
   input = """
     nodes a b c
     at 0s delay 10ms
@@ -535,13 +494,10 @@ test "a withdrawal stops a ballot, and the nodes that took its cab over" with sc
     zoo   blue  5.040s        a b c
 
     """
-  with_tool(() => {
-    expect run_command("", input: input) == CommandResult { stdout }
-  })
+  expect run_tool("", input) == CommandResult { stdout }
 }
 
-test "an early withdrawal outlasts a restart, and doesn't change the order of the rides"
-    with scenarios {
+test "an early withdrawal outlasts a restart, and doesn't change the order of the rides" {
   input = """
     nodes a b c
     at 0s delay 10ms
@@ -559,13 +515,10 @@ test "an early withdrawal outlasts a restart, and doesn't change the order of th
     zoo   -      still waiting
 
     """
-  with_tool(() => {
-    expect run_command("", input: input) == CommandResult { exit_code: 1, stdout }
-  })
+  expect run_tool("", input) == CommandResult { exit_code: 1, stdout }
 }
 
-test "a node still votes for a cab that it withdrew, and a withdrawal starts no wait"
-    with scenarios {
+test "a node still votes for a cab that it withdrew, and a withdrawal starts no wait" {
   input = """
     nodes a b c
     at 0s delay 10ms
@@ -581,12 +534,10 @@ test "a node still votes for a cab that it withdrew, and a withdrawal starts no 
     line 6: expect zoo within 40ms: held
 
     """
-  with_tool(() => {
-    expect run_command("", input: input) == CommandResult { stdout }
-  })
+  expect run_tool("", input) == CommandResult { stdout }
 }
 
-test "a proposal puts a withdrawn cab back on offer" with scenarios {
+test "a proposal puts a withdrawn cab back on offer" {
   input = """
     nodes a b c
     at 0s delay 10ms
@@ -602,12 +553,10 @@ test "a proposal puts a withdrawn cab back on offer" with scenarios {
     zoo   red  10.040s       a b c
 
     """
-  with_tool(() => {
-    expect run_command("", input: input) == CommandResult { stdout }
-  })
+  expect run_tool("", input) == CommandResult { stdout }
 }
 
-test "a withdrawal touches no other cab or ride" with scenarios {
+test "a withdrawal touches no other cab or ride" {
   input = """
     nodes a b c
     at 0s delay 10ms
@@ -625,12 +574,10 @@ test "a withdrawal touches no other cab or ride" with scenarios {
     pier  -    still waiting
 
     """
-  with_tool(() => {
-    expect run_command("", input: input) == CommandResult { exit_code: 1, stdout }
-  })
+  expect run_tool("", input) == CommandResult { exit_code: 1, stdout }
 }
 
-test "exits with 2 for a withdrawal of another ride's cab" with scenarios {
+test "exits with 2 for a withdrawal of another ride's cab" {
   input = """
     nodes a b c
     at 0s propose a zoo red
@@ -638,12 +585,10 @@ test "exits with 2 for a withdrawal of another ride's cab" with scenarios {
     at 5ms withdraw a pier blue
     at 5ms withdraw a zoo blue
     """
-  with_tool(() => {
-    expect run_command("", input: input) == refusal("line 5: blue isn't proposed for zoo")
-  })
+  expect run_tool("", input) == refusal("line 5: blue isn't proposed for zoo")
 }
 
-test "a trace shows a withdrawal, and no retry after it" with scenarios {
+test "a trace shows a withdrawal, and no retry after it" {
   input = "nodes a b\nat 0s split a | b\nat 0s propose a zoo red\nat 5ms withdraw a zoo red"
   stdout = """
     0.000s  split a | b
@@ -657,12 +602,10 @@ test "a trace shows a withdrawal, and no retry after it" with scenarios {
     zoo   -    still waiting
 
     """
-  with_tool(() => {
-    expect run_command("--trace", input: input) == CommandResult { exit_code: 1, stdout }
-  })
+  expect run_tool("--trace", input) == CommandResult { exit_code: 1, stdout }
 }
 
-test "an ask doesn't bring back a withdrawn cab that no node accepted" with scenarios {
+test "an ask doesn't bring back a withdrawn cab that no node accepted" {
   input = """
     nodes a b c
     at 0s delay 10ms
@@ -679,45 +622,37 @@ test "an ask doesn't bring back a withdrawn cab that no node accepted" with scen
     asked b about zoo at 1.000s: no answer
 
     """
-  with_tool(() => {
-    expect run_command("", input: input) == CommandResult { exit_code: 1, stdout }
-  })
+  expect run_tool("", input) == CommandResult { exit_code: 1, stdout }
 }
 
 const red_to_zoo = "ride  cab  confirmed at  known to\nzoo   red  0.040s        a b c\n"
 
-test "a comment ends at a lone carriage return" with scenarios {
+test "a comment ends at a lone carriage return" {
   plain = "nodes a b c # three\rat 0s delay 10ms\rat 0s propose a zoo red\r"
   mixed = "nodes a b c\r\nat 0s delay 10ms\n\rat 0s propose a zoo red # first\rexpect zoo waiting\n"
   stdout = "{red_to_zoo}\nline 5: expect zoo waiting: failed\n"
-  with_tool(() => {
-    expect run_command("", input: plain) == CommandResult { stdout: red_to_zoo }
-    expect run_command("", input: mixed) == CommandResult { exit_code: 4, stdout }
-  })
+  expect run_tool("", plain) == CommandResult { stdout: red_to_zoo }
+  expect run_tool("", mixed) == CommandResult { exit_code: 4, stdout }
 }
 
-test "exits with 2 for a line separator, even in a comment" with scenarios {
+test "exits with 2 for a line separator, even in a comment" {
   input = "nodes a b c\nat 0s propose a zoo red # first\u{2028}expect zoo waiting\n"
-  with_tool(() => {
-    expect run_command("", input: input)
-      == refusal("line 2: U+2028 isn't allowed, since a line ends with LF, CRLF or CR")
-  })
+  expect run_tool("", input)
+    == refusal("line 2: U+2028 isn't allowed, since a line ends with LF, CRLF or CR")
 }
 
-test "exits with 2 for a pasted space outside a comment" with scenarios {
+test "exits with 2 for a pasted space outside a comment" {
   (input, place) = each(
     ("nodes a b\u{a0}c\nat 0s propose a zoo red\n", "line 1: U+00A0"),
     ("nodes a b c\u{3000}# three nodes\nat 0s propose a zoo red\n", "line 1: U+3000"),
     ("nodes a b c\nat 0s propose a zoo red\nat 1s propose b zoo\u{200b} blue\n", "line 3: U+200B"),
     ("\u{feff}\u{feff}nodes a b c\n", "line 1: U+FEFF"),
   )
-  with_tool(() => {
-    expect run_command("", input: input)
-      == refusal("{place} is only allowed in a comment, since it's invisible or looks like a space")
-  })
+  expect run_tool("", input)
+    == refusal("{place} is only allowed in a comment, since it's invisible or looks like a space")
 }
 
-test "allows a byte order mark, joiners in names, and any space in a comment" with scenarios {
+test "allows a byte order mark, joiners in names, and any space in a comment" {
   names = "a b\u{200c}b c\u{200d}c"
   input = """
     \u{feff}nodes {names} # three\u{a0}nodes\u{200b}
@@ -725,13 +660,10 @@ test "allows a byte order mark, joiners in names, and any space in a comment" wi
     at 0s propose a zoo red
 
     """
-  with_tool(() => {
-    expect run_command("", input: input)
-      == CommandResult { stdout: red_to_zoo.replace("a b c", names) }
-  })
+  expect run_tool("", input) == CommandResult { stdout: red_to_zoo.replace("a b c", names) }
 }
 
-test "a trace shows each way of losing a message, at the time that it's lost" with scenarios {
+test "a trace shows each way of losing a message, at the time that it's lost" {
   input = """
     nodes a b c
     retry 1h
@@ -769,12 +701,10 @@ test "a trace shows each way of losing a message, at the time that it's lost" wi
     asked a about zoo at 0.050s: no answer
 
     """
-  with_tool(() => {
-    expect run_command("--trace", input: input) == CommandResult { exit_code: 1, stdout }
-  })
+  expect run_tool("--trace", input) == CommandResult { exit_code: 1, stdout }
 }
 
-test "a node proposes the fourth cab that it takes over at once, among three nodes" with scenarios {
+test "a node proposes the fourth cab that it takes over at once, among three nodes" {
   input = """
     nodes a b c
     at 0s delay 10ms
@@ -796,12 +726,10 @@ test "a node proposes the fourth cab that it takes over at once, among three nod
     zoo   cab-4  4.050s        a b
 
     """
-  with_tool(() => {
-    expect run_command("", input: input) == CommandResult { stdout }
-  })
+  expect run_tool("", input) == CommandResult { stdout }
 }
 
-test "a cab that every node withdrew beats a later one, if it was accepted" with scenarios {
+test "a cab that every node withdrew beats a later one, if it was accepted" {
   input = """
     nodes a b c
     at 0s delay 10ms
@@ -816,13 +744,10 @@ test "a cab that every node withdrew beats a later one, if it was accepted" with
     zoo   red  5.040s        a b c
 
     """
-  with_tool(() => {
-    expect run_command("", input: input) == CommandResult { stdout }
-  })
+  expect run_tool("", input) == CommandResult { stdout }
 }
 
-test "with every seed, a node that missed a withdrawn cab learns it from one that accepted it"
-    with scenarios {
+test "with every seed, a node that missed a withdrawn cab learns it from one that accepted it" {
   input = """
     nodes a b c
     at 0s delay 10ms
@@ -848,12 +773,10 @@ test "with every seed, a node that missed a withdrawn cab learns it from one tha
     line 10: expect zoo known to c by 2s: held
 
     """
-  with_tool(() => {
-    expect run_command("--runs 50", input: input) == CommandResult { exit_code: 4, stdout }
-  })
+  expect run_tool("--runs 50", input) == CommandResult { exit_code: 4, stdout }
 }
 
-test "a crash ends a question, and one that's asked after the restart is answered" with scenarios {
+test "a crash ends a question, and one that's asked after the restart is answered" {
   input = """
     nodes a b c
     at 0s delay 10ms
@@ -874,13 +797,10 @@ test "a crash ends a question, and one that's asked after the restart is answere
     asked c about zoo at 4.000s: cab#12, at 4.020s
 
     """
-  with_tool(() => {
-    expect run_command("", input: input) == CommandResult { stdout }
-  })
+  expect run_tool("", input) == CommandResult { stdout }
 }
 
-test "a proposal takes up a ballot that a withdrawal stopped, unless the node has crashed since"
-    with scenarios {
+test "a proposal takes up a ballot that a withdrawal stopped, unless the node has crashed since" {
   input = """
     nodes a b c
     at 0s delay 10ms
@@ -901,12 +821,10 @@ test "a proposal takes up a ballot that a withdrawal stopped, unless the node ha
     pier  -     still waiting
 
     """
-  with_tool(() => {
-    expect run_command("", input: input) == CommandResult { exit_code: 1, stdout }
-  })
+  expect run_tool("", input) == CommandResult { exit_code: 1, stdout }
 }
 
-test "repeated messages don't make half of the nodes a majority" with scenarios {
+test "repeated messages don't make half of the nodes a majority" {
   input = """
     nodes a b c d
     retry 1h
@@ -924,12 +842,10 @@ test "repeated messages don't make half of the nodes a majority" with scenarios 
     pier  blue  2.040s         d
 
     """
-  with_tool(() => {
-    expect run_command("", input: input) == CommandResult { exit_code: 1, stdout }
-  })
+  expect run_tool("", input) == CommandResult { exit_code: 1, stdout }
 }
 
-test "exits with 2 for the earliest event that's wrong, ahead of any expectation" with scenarios {
+test "exits with 2 for the earliest event that's wrong, ahead of any expectation" {
   input = """
     nodes a b c
     expect pier waiting
@@ -937,7 +853,5 @@ test "exits with 2 for the earliest event that's wrong, ahead of any expectation
     at 2s ask a park
     at 1s withdraw a zoo blue
     """
-  with_tool(() => {
-    expect run_command("", input: input) == refusal("line 5: blue isn't proposed for zoo")
-  })
+  expect run_tool("", input) == refusal("line 5: blue isn't proposed for zoo")
 }
