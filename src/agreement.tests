@@ -16,6 +16,53 @@ fn Agreement.exchange(edit self, request: PacketId, ids: [NodeId]) -> PacketId {
   next else panic("the proposer didn't go on")
 }
 
+// Anything that could happen to a node, once some packet has been sent.
+fn Agreement.random_input(self, id: NodeId, edit rng: Rng) -> Input {
+  // Recent packets are likelier to get somewhere, but an old one may turn up too.
+  oldest = if rng.chance(0.9) { max(@packets.size - 8, 0) } else { 0 }
+  match rng.below(60) {
+    0 => :propose("cab-{rng.below(9)}")
+    1 => :retry
+    2 => :restart
+    3 => :ask
+    4 | 5 => :withdraw("cab-{rng.below(3)}")
+    // This leaves the node free to take over another cab.
+    6 if @nodes[id].saved.wanted is some(cab) => :withdraw(cab)
+    else => :receive(rng.between(oldest, @packets.size - 1))
+  }
+}
+
+// A ride for which `first` has proposed cab-0. Some nodes may have taken over and withdrawn so many
+// cabs before it that they propose the next at once, which random inputs would seldom bring about.
+fn random_start(node_count: Size, first: NodeId, edit rng: Rng) -> Agreement {
+  var ride = Agreement(node_count)
+  for id in 0..node_count {
+    if id == first or rng.chance(0.8) { continue }
+    for number in 0..node_count {
+      _ = ride.step(id, :receive(ride.start(first, "early-{number}")))
+      _ = ride.step(id, :withdraw("early-{number}"))
+    }
+  }
+
+  _ = ride.start(first, "cab-0")
+  ride
+}
+
+// Has a node retry, and carries all that follows among these nodes, in any order.
+fn Agreement.retry_among(edit self, id: NodeId, ids: [NodeId], edit rng: Rng) {
+  var inputs: List<(NodeId, Input)> = [(id, :retry)]
+  while not inputs.is_empty() {
+    (node, input) = inputs.swap_remove(rng.below(inputs.size))
+    sent = @step(node, input)
+    for packet in [sent.packet, sent.follow_up].filter_map(each => each) {
+      audience = @packets[packet].to
+      for to in ids {
+        if audience is :everyone or audience == :one(to) { inputs.push((to, :receive(packet))) }
+      }
+    }
+  }
+}
+
 test "a cab that a majority accepted wins, though its proposer never found out" {
   var ride = Agreement(3)
   accept = ride.exchange(ride.start(0, "red"), [0, 1])
@@ -77,38 +124,6 @@ test "a node that proposes a cab as it takes it over sends its answer too, and c
   expect ride.cab() == "blue"
 }
 
-// Anything that could happen to a node, once some packet has been sent.
-fn Agreement.random_input(self, id: NodeId, edit rng: Rng) -> Input {
-  // Recent packets are likelier to get somewhere, but an old one may turn up too.
-  oldest = if rng.chance(0.9) { max(@packets.size - 8, 0) } else { 0 }
-  match rng.below(60) {
-    0 => :propose("cab-{rng.below(9)}")
-    1 => :retry
-    2 => :restart
-    3 => :ask
-    4 | 5 => :withdraw("cab-{rng.below(3)}")
-    // This leaves the node free to take over another cab.
-    6 if @nodes[id].saved.wanted is some(cab) => :withdraw(cab)
-    else => :receive(rng.between(oldest, @packets.size - 1))
-  }
-}
-
-// A ride for which `first` has proposed cab-0. Some nodes may have taken over and withdrawn so many
-// cabs before it that they propose the next at once, which random inputs would seldom bring about.
-fn random_start(node_count: Size, first: NodeId, edit rng: Rng) -> Agreement {
-  var ride = Agreement(node_count)
-  for id in 0..node_count {
-    if id == first or rng.chance(0.8) { continue }
-    for number in 0..node_count {
-      _ = ride.step(id, :receive(ride.start(first, "early-{number}")))
-      _ = ride.step(id, :withdraw("early-{number}"))
-    }
-  }
-
-  _ = ride.start(first, "cab-0")
-  ride
-}
-
 test "nodes agree, in whatever order packets arrive and nodes restart" (seed: u32) {
   var rng = random.new(seed)
   node_count = rng.between(1, 5)
@@ -119,21 +134,6 @@ test "nodes agree, in whatever order packets arrive and nodes restart" (seed: u3
     winner = winner else ride.cab()
     expect ride.cab() == winner
     expect ride.nodes.all(node => node.saved.confirmed is none or node.saved.confirmed == winner)
-  }
-}
-
-// Has a node retry, and carries all that follows among these nodes, in any order.
-fn Agreement.retry_among(edit self, id: NodeId, ids: [NodeId], edit rng: Rng) {
-  var inputs: List<(NodeId, Input)> = [(id, :retry)]
-  while not inputs.is_empty() {
-    (node, input) = inputs.swap_remove(rng.below(inputs.size))
-    sent = @step(node, input)
-    for packet in [sent.packet, sent.follow_up].filter_map(each => each) {
-      audience = @packets[packet].to
-      for to in ids {
-        if audience is :everyone or audience == :one(to) { inputs.push((to, :receive(packet))) }
-      }
-    }
   }
 }
 

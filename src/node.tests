@@ -11,6 +11,18 @@ fn Node.reply_to(edit self, from: NodeId, message: Message) -> Outgoing? {
   reaction.outgoing
 }
 
+// Each kind of message that tells of this cab.
+fn news_of(cab: Str) -> Message {
+  each(
+    Message.prepare(ballot(4, 2), cab),
+    Message.promise(ballot(1, 0), proposal(0, 2, cab)),
+    Message.accept(proposal(4, 2, cab)),
+    Message.accepted(proposal(1, 0, cab)),
+  )
+}
+
+// Ballots
+
 test "a proposer needs a majority of promises, and then of acceptances" {
   var node = Node(0, 3, Saved {})
   red = proposal(1, 0, "red")
@@ -58,6 +70,26 @@ test "an answer to an earlier ballot doesn't count" {
   }
 }
 
+test "the next ballot beats the one that a refusal named" {
+  var node = Node(0, 3, Saved {})
+  _ = node.reply_to(1, :refused(ballot(7, 2)))
+  _ = node.reply_to(2, :refused(ballot(3, 1)))
+  expect node.propose("red") == to_all(:prepare(ballot(8, 0), "red"))
+}
+
+test "a node that knows the cab tells any later proposer" {
+  var node = Node(0, 3, Saved {})
+  _ = node.reply_to(1, :confirmed("red"))
+  node = node.restarted()
+  answer = Outgoing { to: :one(2), message: :confirmed("red") }
+  expect node.propose("blue") is none
+  expect node.reply_to(2, :prepare(ballot(9, 2), "blue")) == answer
+  expect node.reply_to(2, :accept(proposal(9, 2, "red"))) == answer
+  expect node.reply_to(2, :confirmed("red")) is none
+}
+
+// Restarts
+
 test "a restarted node never reuses a ballot" {
   var node = Node(0, 3, Saved {})
   _ = node.propose("red")
@@ -78,43 +110,7 @@ test "a restarted node keeps its promise, and what it accepted" {
     == :promise(ballot(5, 1), proposal(1, 1, "red"))
 }
 
-test "the next ballot beats the one that a refusal named" {
-  var node = Node(0, 3, Saved {})
-  _ = node.reply_to(1, :refused(ballot(7, 2)))
-  _ = node.reply_to(2, :refused(ballot(3, 1)))
-  expect node.propose("red") == to_all(:prepare(ballot(8, 0), "red"))
-}
-
-test "a node that knows the cab tells any later proposer" {
-  var node = Node(0, 3, Saved {})
-  _ = node.reply_to(1, :confirmed("red"))
-  node = node.restarted()
-  answer = Outgoing { to: :one(2), message: :confirmed("red") }
-  expect node.propose("blue") is none
-  expect node.reply_to(2, :prepare(ballot(9, 2), "blue")) == answer
-  expect node.reply_to(2, :accept(proposal(9, 2, "red"))) == answer
-  expect node.reply_to(2, :confirmed("red")) is none
-}
-
-test "a node that has only heard of a ride takes it over, even after a restart" {
-  var node = Node(0, 3, Saved {})
-  expect not node.is_waiting() and node.retry() is none
-  heard = each(Message.prepare(ballot(4, 2), "blue"), Message.accept(proposal(4, 2, "blue")))
-  _ = node.reply_to(2, heard)
-  node = node.restarted()
-  expect node.retry() == to_all(:prepare(ballot(5, 0), "blue"))
-}
-
-test "a retry is for the node's own cab, whatever rivals have asked for" {
-  var node = Node(0, 3, Saved {})
-  _ = node.propose("red")
-  heard = each(Message.prepare(ballot(4, 2), "blue"), Message.accept(proposal(4, 2, "blue")))
-  _ = node.reply_to(2, heard)
-  if each(false, true) { node = node.restarted() }
-  expect node.retry() == to_all(:prepare(ballot(5, 0), "red"))
-  expect node.reply_to(1, :promise(ballot(5, 0), none)) is none
-  expect node.reply_to(2, :promise(ballot(5, 0), none)) == to_all(:accept(proposal(5, 0, "red")))
-}
+// Proposals and retries
 
 test "a second proposal replaces the cab that a node wants" {
   var node = Node(0, 3, Saved {})
@@ -145,6 +141,17 @@ test "between two retries, only the first proposal starts a ballot, even across 
   }
 }
 
+test "a retry is for the node's own cab, whatever rivals have asked for" {
+  var node = Node(0, 3, Saved {})
+  _ = node.propose("red")
+  heard = each(Message.prepare(ballot(4, 2), "blue"), Message.accept(proposal(4, 2, "blue")))
+  _ = node.reply_to(2, heard)
+  if each(false, true) { node = node.restarted() }
+  expect node.retry() == to_all(:prepare(ballot(5, 0), "red"))
+  expect node.reply_to(1, :promise(ballot(5, 0), none)) is none
+  expect node.reply_to(2, :promise(ballot(5, 0), none)) == to_all(:accept(proposal(5, 0, "red")))
+}
+
 test "a node waits longer after each retry, even across restarts, until it knows the cab" {
   var node = Node(0, 3, Saved {})
   _ = node.propose("red")
@@ -159,25 +166,43 @@ test "a node waits longer after each retry, even across restarts, until it knows
   expect not node.is_waiting() and node.retry() is none
 }
 
-test "a node that's asked about a ride inquires until it's told" {
+// Taking a cab over
+
+test "a node that has only heard of a ride takes it over, even after a restart" {
   var node = Node(0, 3, Saved {})
-  expect node.ask() == to_all(:inquire)
-  expect node.retry() == to_all(:inquire)
-  expect node.reply_to(2, :inquire) is none
-  _ = node.reply_to(1, :confirmed("red"))
-  expect node.ask() is none
-  expect node.reply_to(2, :inquire) == Outgoing { to: :one(2), message: :confirmed("red") }
+  expect not node.is_waiting() and node.retry() is none
+  heard = each(Message.prepare(ballot(4, 2), "blue"), Message.accept(proposal(4, 2, "blue")))
+  _ = node.reply_to(2, heard)
+  node = node.restarted()
+  expect node.retry() == to_all(:prepare(ballot(5, 0), "blue"))
 }
 
-// Each kind of message that tells of this cab.
-fn news_of(cab: Str) -> Message {
-  each(
-    Message.prepare(ballot(4, 2), cab),
-    Message.promise(ballot(1, 0), proposal(0, 2, cab)),
-    Message.accept(proposal(4, 2, cab)),
-    Message.accepted(proposal(1, 0, cab)),
-  )
+test "a node takes over the next other cab, and never the withdrawn one, even after a restart" {
+  var node = Node(0, 3, Saved {})
+  if each(false, true) { _ = node.reply_to(1, :prepare(ballot(1, 1), "red")) }
+  node.withdraw("red")
+  node = node.restarted()
+  _ = node.reply_to(2, news_of("red"))
+  expect not node.is_waiting()
+  _ = node.reply_to(2, news_of("blue"))
+  expect node.retry()?.message is some(:prepare(_, "blue"))
 }
+
+test "among three nodes, every fourth cab in a row that's taken over is proposed at once" {
+  var node = Node(0, 3, Saved {}), proposed = List<Int>()
+  retries = each(false, true)
+  for number in 1..=12 {
+    reaction = node.receive(2, :prepare(ballot(1, 2), "cab-{number}"))
+    if reaction.follow_up is not none { proposed.push(number) }
+    node.withdraw("cab-{number}")
+    if retries { expect node.retry() is none }
+  }
+
+  // There's still only one such ballot between two retries.
+  expect proposed == if retries { [4, 8, 12] } else { [4] }
+}
+
+// Withdrawals
 
 test "a withdrawal stops a ballot that's collecting promises" {
   var node = Node(0, 3, Saved {})
@@ -201,43 +226,6 @@ test "a withdrawal stops a ballot that's collecting acceptances" {
   }
 
   expect node.saved.confirmed is none and not node.is_waiting()
-}
-
-test "a node takes over the next other cab, and never the withdrawn one, even after a restart" {
-  var node = Node(0, 3, Saved {})
-  if each(false, true) { _ = node.reply_to(1, :prepare(ballot(1, 1), "red")) }
-  node.withdraw("red")
-  node = node.restarted()
-  _ = node.reply_to(2, news_of("red"))
-  expect not node.is_waiting()
-  _ = node.reply_to(2, news_of("blue"))
-  expect node.retry()?.message is some(:prepare(_, "blue"))
-}
-
-test "a node still answers requests for a cab that it withdrew" {
-  var node = Node(0, 3, Saved {})
-  red = proposal(1, 1, "red")
-  node.withdraw("red")
-  expect node.reply_to(1, :prepare(red.ballot, "red"))?.message == :promise(red.ballot, none)
-  expect node.reply_to(1, :accept(red))?.message == :accepted(red)
-  _ = node.reply_to(1, :confirmed("red"))
-  node.withdraw("red")
-  expect node.saved.confirmed == "red"
-}
-
-test "a node that was asked goes on inquiring once its cab is withdrawn" {
-  var node = Node(0, 3, Saved {})
-  _ = node.propose("red")
-  _ = node.ask()
-  node.withdraw("red")
-  expect node.retry() == to_all(:inquire)
-}
-
-test "a proposal puts its own cab back on offer, and no other" {
-  var node = Node(0, 3, Saved {})
-  for cab in ["red", "red", "blue"] { node.withdraw(cab) }
-  expect node.propose("red") == to_all(:prepare(ballot(1, 0), "red"))
-  expect node.saved.withdrawn.keys() == ["blue"]
 }
 
 test "a node that wants another cab goes on, and carries a withdrawn one forward if it has to" {
@@ -268,6 +256,24 @@ test "a ballot that's carrying another cab forward goes on, unless that's withdr
   expect (node.saved.confirmed == "blue") == not cabs.has("blue")
 }
 
+test "a node still answers requests for a cab that it withdrew" {
+  var node = Node(0, 3, Saved {})
+  red = proposal(1, 1, "red")
+  node.withdraw("red")
+  expect node.reply_to(1, :prepare(red.ballot, "red"))?.message == :promise(red.ballot, none)
+  expect node.reply_to(1, :accept(red))?.message == :accepted(red)
+  _ = node.reply_to(1, :confirmed("red"))
+  node.withdraw("red")
+  expect node.saved.confirmed == "red"
+}
+
+test "a proposal puts its own cab back on offer, and no other" {
+  var node = Node(0, 3, Saved {})
+  for cab in ["red", "red", "blue"] { node.withdraw(cab) }
+  expect node.propose("red") == to_all(:prepare(ballot(1, 0), "red"))
+  expect node.saved.withdrawn.keys() == ["blue"]
+}
+
 test "a proposal takes up a ballot whose cab was withdrawn before it was asked for" {
   var node = Node(0, 3, Saved {})
   next = proposal(1, 0, each("red", "blue"))
@@ -289,18 +295,24 @@ test "a ballot that asked for a withdrawn cab never asks for another" {
   expect node.retry() == to_all(:prepare(ballot(2, 0), "blue"))
 }
 
-test "among three nodes, every fourth cab in a row that's taken over is proposed at once" {
-  var node = Node(0, 3, Saved {}), proposed = List<Int>()
-  retries = each(false, true)
-  for number in 1..=12 {
-    reaction = node.receive(2, :prepare(ballot(1, 2), "cab-{number}"))
-    if reaction.follow_up is not none { proposed.push(number) }
-    node.withdraw("cab-{number}")
-    if retries { expect node.retry() is none }
-  }
+// Questions
 
-  // There's still only one such ballot between two retries.
-  expect proposed == if retries { [4, 8, 12] } else { [4] }
+test "a node that's asked about a ride inquires until it's told" {
+  var node = Node(0, 3, Saved {})
+  expect node.ask() == to_all(:inquire)
+  expect node.retry() == to_all(:inquire)
+  expect node.reply_to(2, :inquire) is none
+  _ = node.reply_to(1, :confirmed("red"))
+  expect node.ask() is none
+  expect node.reply_to(2, :inquire) == Outgoing { to: :one(2), message: :confirmed("red") }
+}
+
+test "a node that was asked goes on inquiring once its cab is withdrawn" {
+  var node = Node(0, 3, Saved {})
+  _ = node.propose("red")
+  _ = node.ask()
+  node.withdraw("red")
+  expect node.retry() == to_all(:inquire)
 }
 
 test "a question makes a node that accepted a withdrawn cab start a ballot, but not offer the cab" {

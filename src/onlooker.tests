@@ -1,5 +1,6 @@
-// A slow model of expectations and `--runs`, written from the ticket. It watches each seed being
-// played alone with no expectations, and works out what the command has to print with them.
+// A slow model of expectations and `--runs`, as README.md and NOTES.md describe them. It watches
+// each seed being played alone with no expectations, and works out what the command has to print
+// with them.
 import random { Rng }
 import unicode
 import ./scenario { parse }

@@ -1,7 +1,43 @@
+// Unicode's white space past ASCII, but for its line endings, and then four invisible characters.
+const blank_codes =
+  "00A0 1680 2000 2001 2002 2003 2004 2005 2006 2007 2008 2009 200A 202F 205F 3000 "
+    + "00AD 200B 2060 FEFF"
+
+table Ending | text: Str {
+  lf         | "\n"
+  crlf       | "\r\n"
+  cr         | "\r"
+}
+
+table SampleLine | text: Str {
+  blank          | ""
+  comment        | "# at 1s heal"
+  event          | "at 0s propose a zoo red"
+  remarked       | "at 1s propose b zoo blue # late"
+  expectation    | "expect zoo waiting"
+}
+
 fn problem(source: Str) -> Text {
   _ = parse(source) catch invalid { return "{invalid.line_number}: {invalid.reason}" }
   "no problem"
 }
+
+fn line_problem(line: Str) -> Text { problem("nodes a b c\n{line}").trim_prefix("2: ") }
+
+fn withdrawal_problem(lines: Str) -> Text {
+  problem("nodes a b c\n{lines}\nat 2s propose a zoo red\nat 2s propose b pier blue\nend 5s")
+}
+
+// The default end is an hour after the last event, at 3601s.
+fn expectation_problem(lines: Str) -> Text {
+  problem("nodes a b c\n{lines}\nat 0s propose a zoo red\nat 1s propose b pier blue")
+}
+
+fn char_of(code: Str) -> Char {
+  Char.of(u32(code.parse_digits(16) else panic("not hex"))) else panic("not a character")
+}
+
+// Nodes, settings and events
 
 test "reads every kind of line" {
   scenario = parse("""
@@ -45,18 +81,6 @@ test "events are put in order of time, and ties stay as they were written" {
   expect scenario.end == 2s + 1h and scenario.first_wait == 100ms
 }
 
-test "the default end allows for the default delay, as it does for one that's written" {
-  start = "nodes a b c\nretry 1us\n"
-  expect parse(start).end == parse("{start}at 0s delay 5ms 20ms").end
-  expect parse(start).end > 1h
-}
-
-test "the default end doesn't overflow for the longest times" {
-  names = List.filled_by(100, id => "n{id}").join(" ")
-  scenario = parse("nodes {names}\nretry {each("1us", "36000y")}\nat 36000y delay 36000y")
-  expect scenario.end > scenario.events[0].at
-}
-
 test problem {
   ""                                        => "1: {nodes_come_first}"
   "\nat 0s heal"                            => "2: {nodes_come_first}"
@@ -72,8 +96,6 @@ test problem {
   "nodes a\nat 1s crash a\nat 2s ask a zoo" => "3: a is down at 2s"
   "nodes a\nat 1s crash a\nat 2s crash a"   => "3: a is down at 2s"
 }
-
-fn line_problem(line: Str) -> Text { problem("nodes a b c\n{line}").trim_prefix("2: ") }
 
 test line_problem {
   "heal"                  => "expected one of: at TIME EVENT, retry TIME, end TIME, expect RIDE CONDITION"
@@ -96,30 +118,33 @@ test line_problem {
   "at 1s delay 2s 1s"     => "the shortest delay comes first"
 }
 
-test "a # inside a name doesn't start a comment" {
-  scenario = parse("nodes a\nat 0s propose a zoo cab#12  # The blue one")
-  expect scenario.events[0].action == :propose(0, "zoo", "cab#12")
+test withdrawal_problem {
+  "at 1s withdraw c zoo red"                           => "no problem"
+  "at 3s withdraw a zoo red\nat 3s withdraw a zoo red" => "no problem"
+  "at 1s withdraw a zoo"                               => "2: expected withdraw NODE RIDE CAB"
+  "at 1s withdraw a zoo red blue"                      => "2: expected withdraw NODE RIDE CAB"
+  "at 1s withdraw d zoo red"                           => "2: there's no node called d"
+  "at 1s withdraw a zoo blue"                          => "2: blue isn't proposed for zoo"
+  "at 1s withdraw a park red"                          => "2: red isn't proposed for park"
+  "at 1s withdraw c zoo red\nat 0s crash c"            => "2: c is down at 1s"
+  "at 5s withdraw a zoo red"                           => "2: the run ends at 5s"
 }
 
-test "every name is read just as it's written, with or without a comment after it" {
-  mark = each(List.filled_by(94, index => "{Char(u8('!' + index))}") + ["é", "№", "🚕"])
-  name = each("x{mark}y", "x{mark}", "{mark}y")
-  comment = each("", " #", "\t#note", " # at 2s crash {name}")
-  if name.starts_with("#") { return }  // That's a comment, and not a name.
+// The default end
 
-  node = name.replace("|", "/")  // Only a node's name can't contain |.
-  scenario = parse("""
-    nodes a {node}{comment}
-    at 0s propose {node} {name} {name}{comment}
-    at 0s ask {node} {name}{comment}
-    at 0s split a | {node}{comment}
-    at 0s crash {node}{comment}
-    at 0s restart {node}{comment}
-    """)
-  expect scenario.nodes == ["a", node]
-  expect scenario.events.map(event => event.action)
-    == [:propose(1, name, name), :ask(1, name), :network(:split([0, 1])), :crash(1), :restart(1)]
+test "the default end allows for the default delay, as it does for one that's written" {
+  start = "nodes a b c\nretry 1us\n"
+  expect parse(start).end == parse("{start}at 0s delay 5ms 20ms").end
+  expect parse(start).end > 1h
 }
+
+test "the default end doesn't overflow for the longest times" {
+  names = List.filled_by(100, id => "n{id}").join(" ")
+  scenario = parse("nodes {names}\nretry {each("1us", "36000y")}\nat 36000y delay 36000y")
+  expect scenario.end > scenario.events[0].at
+}
+
+// Expectations
 
 test "reads every kind of expectation, in the order written and wherever it comes" {
   scenario = parse("""
@@ -153,11 +178,6 @@ test "a name in an expectation may be one of the format's own words" {
     """)
   expect scenario.expectations.map(expectation => expectation.condition)
     == [:gets([name]), :known_to(0, 1s), :waiting]
-}
-
-// The default end is an hour after the last event, at 3601s.
-fn expectation_problem(lines: Str) -> Text {
-  problem("nodes a b c\n{lines}\nat 0s propose a zoo red\nat 1s propose b pier blue")
 }
 
 test expectation_problem {
@@ -203,35 +223,53 @@ test "an expectation of any other form is refused" {
 
 expect problem("expect zoo waiting\nnodes a\nat 0s propose a zoo red") == "1: {nodes_come_first}"
 
-fn withdrawal_problem(lines: Str) -> Text {
-  problem("nodes a b c\n{lines}\nat 2s propose a zoo red\nat 2s propose b pier blue\nend 5s")
+// Names and their characters
+
+test "a # inside a name doesn't start a comment" {
+  scenario = parse("nodes a\nat 0s propose a zoo cab#12  # The blue one")
+  expect scenario.events[0].action == :propose(0, "zoo", "cab#12")
 }
 
-test withdrawal_problem {
-  "at 1s withdraw c zoo red"                           => "no problem"
-  "at 3s withdraw a zoo red\nat 3s withdraw a zoo red" => "no problem"
-  "at 1s withdraw a zoo"                               => "2: expected withdraw NODE RIDE CAB"
-  "at 1s withdraw a zoo red blue"                      => "2: expected withdraw NODE RIDE CAB"
-  "at 1s withdraw d zoo red"                           => "2: there's no node called d"
-  "at 1s withdraw a zoo blue"                          => "2: blue isn't proposed for zoo"
-  "at 1s withdraw a park red"                          => "2: red isn't proposed for park"
-  "at 1s withdraw c zoo red\nat 0s crash c"            => "2: c is down at 1s"
-  "at 5s withdraw a zoo red"                           => "2: the run ends at 5s"
+test "every name is read just as it's written, with or without a comment after it" {
+  mark = each(List.filled_by(94, index => "{Char(u8('!' + index))}") + ["é", "№", "🚕"])
+  name = each("x{mark}y", "x{mark}", "{mark}y")
+  comment = each("", " #", "\t#note", " # at 2s crash {name}")
+  if name.starts_with("#") { return }  // That's a comment, and not a name.
+
+  node = name.replace("|", "/")  // Only a node's name can't contain |.
+  scenario = parse("""
+    nodes a {node}{comment}
+    at 0s propose {node} {name} {name}{comment}
+    at 0s ask {node} {name}{comment}
+    at 0s split a | {node}{comment}
+    at 0s crash {node}{comment}
+    at 0s restart {node}{comment}
+    """)
+  expect scenario.nodes == ["a", node]
+  expect scenario.events.map(event => event.action)
+    == [:propose(1, name, name), :ask(1, name), :network(:split([0, 1])), :crash(1), :restart(1)]
 }
 
-table Ending | text: Str {
-  lf         | "\n"
-  crlf       | "\r\n"
-  cr         | "\r"
+test "a character that looks blank is refused anywhere but in a comment" {
+  code = each(blank_codes.words().list())
+  line = "at 0s propose a zoo cab#1 # note"
+  for at in 0..=line.size {
+    found = problem("nodes a\n{line[..at]}{char_of(code)}{line[at..]}")
+    is_in_comment = line[..at].contains(" #")
+    expect if is_in_comment { found == "no problem" } else { found.starts_with("2: U+{code} ") }
+  }
 }
 
-table SampleLine | text: Str {
-  blank          | ""
-  comment        | "# at 1s heal"
-  event          | "at 0s propose a zoo red"
-  remarked       | "at 1s propose b zoo blue # late"
-  expectation    | "expect zoo waiting"
+test "any other character past ASCII may be in a name, unless it's a control character" {
+  blanks = blank_codes.words().map(code => char_of(code))
+  for code in 0x80..0x20000 {
+    char = Char.of(u32(code)) else continue
+    is_refused = blanks.has(char) or char.is_unsafe_to_print()
+    expect (problem("nodes a{char}b") != "no problem") == is_refused
+  }
 }
+
+// Line endings
 
 test "a scenario means the same with any line endings" (lines: List<(SampleLine, Ending)>) {
   var plain = "nodes a b\nat 0s propose a zoo red\n"
@@ -253,32 +291,4 @@ test "any other line ending is refused, wherever it is" {
   line = "at 0s heal # note"
   at = each(0..=line.size)
   expect problem("nodes a\n{line[..at]}{ending}{line[at..]}").starts_with("2: {code} ")
-}
-
-// Unicode's white space past ASCII, but for its line endings, and then the ticket's four others.
-const blank_codes =
-  "00A0 1680 2000 2001 2002 2003 2004 2005 2006 2007 2008 2009 200A 202F 205F 3000 "
-    + "00AD 200B 2060 FEFF"
-
-fn char_of(code: Str) -> Char {
-  Char.of(u32(code.parse_digits(16) else panic("not hex"))) else panic("not a character")
-}
-
-test "a character that looks blank is refused anywhere but in a comment" {
-  code = each(blank_codes.words().list())
-  line = "at 0s propose a zoo cab#1 # note"
-  for at in 0..=line.size {
-    found = problem("nodes a\n{line[..at]}{char_of(code)}{line[at..]}")
-    is_in_comment = line[..at].contains(" #")
-    expect if is_in_comment { found == "no problem" } else { found.starts_with("2: U+{code} ") }
-  }
-}
-
-test "any other character past ASCII may be in a name, unless it's a control character" {
-  blanks = blank_codes.words().map(code => char_of(code))
-  for code in 0x80..0x20000 {
-    char = Char.of(u32(code)) else continue
-    is_refused = blanks.has(char) or char.is_unsafe_to_print()
-    expect (problem("nodes a{char}b") != "no problem") == is_refused
-  }
 }
