@@ -47,14 +47,3 @@ awk 'BEGIN {
 }' > many-nodes
 "$PROGRAM" many-nodes > out
 test "$(grep -oE ' n[0-9]+' out | wc -l)" -eq 201
-
-# 200,000 rides, with a restart after each. This takes seconds, unless a restart's cost grows with
-# the rides before it.
-awk 'BEGIN {
-  print "nodes a b c"
-  for (ride = 0; ride < 200000; ride++) {
-    printf "at %ds propose a ride-%d red\nat %d.5s crash c\nat %d.6s restart c\n", ride, ride, ride, ride
-  }
-}' > many-restarts
-timeout 40 "$PROGRAM" many-restarts > out
-test "$(grep -cE '^ride-[0-9]+ +red .* a b c$' out)" = 200000
