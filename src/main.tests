@@ -107,6 +107,59 @@ test "a crash ends a question, and one that's asked after the restart is answere
   expect run_tool("", input) == CommandResult { stdout }
 }
 
+// Messages that reach a node during its ballot
+
+test "a ballot goes on through other nodes' inquiries, in either step" {
+  input = """
+    nodes a b c
+    at 0s delay 10ms
+    at 0s propose a zoo red
+    at 5ms ask b zoo
+    at 25ms ask c zoo
+    """
+  stdout = """
+    ride  cab  confirmed at  known to
+    zoo   red  0.040s        a b c
+
+    asked b about zoo at 0.005s: red, at 0.050s
+    asked c about zoo at 0.025s: red, at 0.050s
+
+    """
+  expect run_tool("", input) == CommandResult { stdout }
+}
+
+test "a ballot goes on collecting promises after a refusal" {
+  input = """
+    nodes a b c
+    at 0s delay 10ms
+    at 0s split a c | b
+    at 0s propose b zoo blue
+    at 1ms heal
+    at 2ms propose a zoo red
+    """
+  stdout = """
+    ride  cab  confirmed at  known to
+    zoo   red  0.042s        a b c
+
+    """
+  expect run_tool("", input) == CommandResult { stdout }
+}
+
+test "a ballot goes on collecting acceptances after a rival's prepare" {
+  input = """
+    nodes a b c
+    at 0s delay 10ms
+    at 0s propose a zoo red
+    at 25ms propose c zoo blue
+    """
+  stdout = """
+    ride  cab  confirmed at  known to
+    zoo   red  0.040s        a b c
+
+    """
+  expect run_tool("", input) == CommandResult { stdout }
+}
+
 // The file and the options
 
 test "the same seed repeats a run, and another varies it" {

@@ -202,6 +202,25 @@ test "among three nodes, every fourth cab in a row that's taken over is proposed
   expect proposed == if retries { [4, 8, 12] } else { [4] }
 }
 
+test "a node finishes its ballot's step before it proposes a cab that it has just taken over" {
+  var node = Node(0, 3, Saved { last_round: 1 })
+  red = proposal(2, 0, "red")
+  _ = node.reply_to(1, :accept(proposal(1, 1, "red")))
+  _ = node.ask()
+  node.withdraw("red")
+  for cab in ["green", "amber"] {
+    _ = node.reply_to(1, :prepare(ballot(1, 1), cab))
+    node.withdraw(cab)
+  }
+
+  expect node.retry() == to_all(:prepare(red.ballot, none))
+  expect node.reply_to(0, :promise(red.ballot, proposal(1, 1, "red"))) is none
+  expect node.receive(2, :promise(red.ballot, proposal(0, 2, "blue"))) == Reaction {
+    outgoing: to_all(:accept(red)),
+    follow_up: to_all(:prepare(ballot(3, 0), "blue")),
+  }
+}
+
 // Withdrawals
 
 test "a withdrawal stops a ballot that's collecting promises" {

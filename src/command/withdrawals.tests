@@ -272,6 +272,52 @@ test "with every seed, a node that missed a withdrawn cab learns it from one tha
   expect run_tool("--runs 50", input) == CommandResult { exit_code: 4, stdout }
 }
 
+// b's retry sends a `prepare` that offers no cab, which reaches c while it collects promises.
+const late_question = """
+  nodes a b c
+  retry 10s
+  at 0s delay 10ms
+  at 0s propose b zoo red
+  at 25ms split a c | b
+  at 1s withdraw a zoo red
+  at 1s withdraw b zoo red
+  at 1s withdraw c zoo red
+  at 1s ask b zoo
+  at 2s heal
+  at 2s delay 100s
+  at 25s crash b
+  at 109s delay 3s
+  at 109s propose c zoo blue
+  """
+
+test "a ballot goes on when another node's, which only answers a question, reaches it" {
+  stdout = """
+    ride  cab   confirmed at  known to
+    zoo   blue  121.000s      a c
+
+    asked b about zoo at 1.000s: no answer, since it crashed at 25.000s
+
+    """
+  expect run_tool("", late_question) == CommandResult { stdout }
+}
+
+test "with every seed, a ballot that only answers a question doesn't delay a newer one" {
+  stdout = """
+    seeds 1 to 100
+
+    ride  cab   runs  first seed
+    zoo   blue  100   1
+
+    ride  shortest wait  median    longest   longest seed
+    zoo   121.000s       121.000s  121.000s  1
+
+    line 15: expect zoo within 121s: held
+
+    """
+  expect run_tool("--runs 100", "{late_question}\nexpect zoo within 121s")
+    == CommandResult { stdout }
+}
+
 // Refusals
 
 test "exits with 2 for a withdrawal of another ride's cab" {
