@@ -38,16 +38,6 @@ spec fn named_cab(message: Message) -> Cab? {
   }
 }
 
-// A node only follows up when it has just taken a cab over, and then with a new ballot for that
-// cab.
-spec fn only_follows_up_takeovers(was: Node, now: Node, follow_up: Outgoing?) -> Bool {
-  sent = follow_up else return true
-  was.saved.wanted is none
-    and now.saved.wanted is some(cab)
-    and now.saved.last_round > was.saved.last_round
-    and sent == Outgoing { to: :everyone, message: :prepare(now.latest_ballot(), cab) }
-}
-
 // Other nodes' requests
 
 // A node answers every request, and only turns one down for a promise to a newer ballot.
@@ -69,19 +59,81 @@ pub spec fn due_answer(saved: Saved, message: Message) -> Message? {
   }
 }
 
+// The node's own ballot
+
+// A node finishes a step as soon as it has a majority, and keeps its ballot. The one exception is
+// that it may follow its response up by proposing a cab that it has just taken over.
+pub spec fn sees_its_ballot_through(
+  was: Node,
+  now: Node,
+  from: NodeId,
+  message: Message,
+  sent: Reaction,
+) -> Bool {
+  asks_on_majority(was, now, from, message, sent.outgoing)
+    and confirms_on_majority(was, now, from, message, sent.outgoing)
+    and if sent.follow_up is some(follow_up) {
+      proposes_taken_over_cab(was, now, message, follow_up)
+    } else {
+      keeps_its_ballot(was, now, from, message, sent.outgoing)
+    }
+}
+
+// The node had no cab, and now has a new ballot for the one that the message named.
+spec fn proposes_taken_over_cab(was: Node, now: Node, message: Message, sent: Outgoing) -> Bool {
+  was.saved.wanted is none
+    and named_cab(message) is some(cab)
+    and now.saved.wanted == cab
+    and now.saved.last_round > was.saved.last_round
+    and now.phase is :preparing(fresh)
+    and fresh.ballot == now.latest_ballot()
+    and fresh.from.is_empty()
+    and fresh.reports.is_empty()
+    and sent == Outgoing { to: :everyone, message: :prepare(fresh.ballot, cab) }
+}
+
+// Only news of the ride's cab, or an answer to the ballot's current step, changes the ballot.
+spec fn keeps_its_ballot(
+  was: Node,
+  now: Node,
+  from: NodeId,
+  message: Message,
+  sent: Outgoing?,
+) -> Bool {
+  now.saved.last_round == was.saved.last_round and match message {
+    :confirmed(_) => now.saved.confirmed is not none
+    :promise(ballot, accepted)
+      if was.phase is :preparing(promises)
+        and ballot == promises.ballot
+        and not promises.from.has(from) => notes_promise(promises, now, from, accepted, sent)
+    :accepted(proposal)
+      if was.phase is :accepting(votes)
+        and proposal == votes.proposal
+        and not votes.from.has(from) => counts_acceptance(votes, now, from)
+    else => identical(now.phase, was.phase)
+  }
+}
+
 // Promises
 
-// While a node collects promises, it notes the report of each one that it counts, and no others.
-spec fn notes_promises(was: Phase, now: Phase, from: NodeId, message: Message) -> Bool {
-  :preparing(later) = now else return true
-  :preparing(earlier) = was else return false
-  if later.ballot != earlier.ballot { return false }
-  if message is :promise(ballot, accepted)
-      and ballot == earlier.ballot
-      and not earlier.from.has(from) {
-    later.from == earlier.from + [from] and later.reports == with_report(earlier.reports, accepted)
+// A node adds a new promise and its report to those that it has. Once they're a majority, it
+// collects acceptances for the cab that it asked for, or pauses if it asked for none.
+spec fn notes_promise(
+  earlier: Promises,
+  now: Node,
+  from: NodeId,
+  accepted: Proposal?,
+  sent: Outgoing?,
+) -> Bool {
+  if not completes_majority(earlier.from, from, now.node_count) {
+    now.phase is :preparing(later)
+      and later.ballot == earlier.ballot
+      and later.from == earlier.from + [from]
+      and later.reports == with_report(earlier.reports, accepted)
+  } else if sent?.message is some(:accept(proposal)) {
+    now.phase is :accepting(votes) and votes.proposal == proposal and votes.from.is_empty()
   } else {
-    later.from == earlier.from and later.reports == earlier.reports
+    now.phase is :paused
   }
 }
 
@@ -119,10 +171,9 @@ spec fn asks_on_majority(
   }
 
   if with_report(promises.reports, accepted).is_empty() and now.saved.wanted is none {
-    now.phase is :paused and sent is none
+    sent is none
   } else {
-    now.phase is :accepting(votes)
-      and sent == Outgoing { to: :everyone, message: :accept(votes.proposal) }
+    sent is some(request) and request.to is :everyone and request.message is :accept(_)
   }
 }
 
@@ -144,15 +195,19 @@ pub spec fn completes_majority(others: [NodeId], id: NodeId, node_count: Int) ->
 
 // Acceptances
 
-// A node asks for acceptances as it begins to collect them.
-spec fn has_asked_for_acceptances(was: Phase, now: Phase, sent: Outgoing?) -> Bool {
-  was is not :preparing(_) or now is not :accepting(_) or sent?.message is some(:accept(_))
+// A node adds a new acceptance to those that it has, until they're a majority and it knows the cab.
+spec fn counts_acceptance(earlier: Acceptances, now: Node, from: NodeId) -> Bool {
+  if completes_majority(earlier.from, from, now.node_count) {
+    return now.saved.confirmed is not none
+  }
+
+  now.phase is :accepting(later)
+    and later.proposal == earlier.proposal
+    and later.from == earlier.from + [from]
 }
 
-// A node counts each acceptance of its proposal once, and no other message makes it forget one,
-// unless it learns the cab. The acceptance that completes a majority confirms the cab, and everyone
-// is told.
-spec fn counts_acceptances(
+// The acceptance that completes a majority confirms the cab, and everyone is told.
+spec fn confirms_on_majority(
   was: Node,
   now: Node,
   from: NodeId,
@@ -160,14 +215,11 @@ spec fn counts_acceptances(
   sent: Outgoing?,
 ) -> Bool {
   :accepting(votes) = was.phase else return true
-  if message != :accepted(votes.proposal) {
-    now.saved.confirmed is not none or identical(now.phase, was.phase)
-  } else if completes_majority(votes.from, from, now.node_count) {
-    now.saved.confirmed == votes.proposal.cab
-      and sent == Outgoing { to: :everyone, message: :confirmed(votes.proposal.cab) }
-  } else {
-    now.phase is :accepting(later)
-      and later.proposal == votes.proposal
-      and later.from == if votes.from.has(from) { votes.from } else { votes.from + [from] }
+  if message != :accepted(votes.proposal)
+      or not completes_majority(votes.from, from, now.node_count) {
+    return true
   }
+
+  now.saved.confirmed == votes.proposal.cab
+    and sent == Outgoing { to: :everyone, message: :confirmed(votes.proposal.cab) }
 }

@@ -264,7 +264,8 @@ pub fn Node.retry(edit self) -> Outgoing? {
   if needs_ballot { @start_ballot() } else { inquiry() }
 }
 
-// Handles a message. src/duties.stet defines the terms of these claims, and of those on `respond`.
+// Handles a message. src/duties.stet defines the terms of these claims. They belong here and not on
+// a helper, where they'd leave out whatever happens before or after its call.
 pub fn Node.receive(edit self, from: NodeId, message: Message) -> Reaction {
   require from < @node_count
 
@@ -280,8 +281,10 @@ pub fn Node.receive(edit self, from: NodeId, message: Message) -> Reaction {
   // What it sends
   claim answers_requests(old @saved, from, message, result.outgoing)
   claim only_asks_after_majority(old self, self, from, message, result.outgoing)
-  claim only_follows_up_takeovers(old self, self, result.follow_up)
   claim Node.respond(_, from, message) returned result.outgoing  // It drops no response.
+
+  // Its own ballot
+  claim sees_its_ballot_through(old self, self, from, message, result)
 
   has_taken_over = @take_over(message)
   outgoing = @respond(from, message)
@@ -320,17 +323,6 @@ fn Node.propose_if_overdue(edit self) -> Outgoing? {
 
 // Does what Paxos asks for a message: answers a request, or counts an answer to the node's ballot.
 fn Node.respond(edit self, from: NodeId, message: Message) -> Outgoing? {
-  // No message makes it give up a ballot, unless it learns the cab.
-  claim if old @phase is not :idle and @phase is :idle { @saved.confirmed is not none }
-
-  // Promises
-  claim notes_promises(old @phase, @phase, from, message)
-  claim asks_on_majority(old self, self, from, message, result)
-
-  // Acceptances
-  claim has_asked_for_acceptances(old @phase, @phase, result)
-  claim counts_acceptances(old self, self, from, message, result)
-
   if @saved.confirmed is some(cab) {
     if message is not :prepare(_, _) | :accept(_) | :inquire { return none }
     return Outgoing { to: :one(from), message: :confirmed(cab) }
