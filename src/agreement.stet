@@ -6,7 +6,7 @@ import ./history {
   History, a_legal_move_is_safe, a_majority_is_enough, an_offer_is_safe, evidence_lasts,
   only_one_cab_is_chosen,
 }
-import ./node { Node, Reaction, Saved, due_answer }
+import ./node { Node, Reaction, Saved, due_answer, sees_its_ballot_through }
 import ./protocol { Audience, Cab, Message, NodeId, Outgoing, Proposal }
 
 pub type PacketId = Int
@@ -82,6 +82,12 @@ pub fn Agreement.step(edit self, id: NodeId, input: Input) -> Sent {
       result.packet is some(answer_id)
         and @packets.get(answer_id) == Packet { from: id, to: :one(request.from), message }
     }
+  }
+
+  // Nothing that's done around `Node.receive` loses the node's ballot, or what it sends for that.
+  claim if input is :receive(packet_id) and (old @packets).get(packet_id) is some(packet) {
+    sent = reaction_of(@packets, result)
+    sees_its_ballot_through(old @nodes[id], @nodes[id], packet.from, packet.message, sent)
   }
 
   // A node restarts with all that it saved, and nothing else.
@@ -208,6 +214,18 @@ pub spec fn with_input(past: History, input: Input) -> History {
 
 pub spec fn message_of(packets: Map<PacketId, Packet>, packet_id: PacketId?) -> Message? {
   packets.get(try packet_id)?.message
+}
+
+spec fn reaction_of(packets: Map<PacketId, Packet>, sent: Sent) -> Reaction {
+  Reaction {
+    outgoing: outgoing_of(packets, sent.packet),
+    follow_up: outgoing_of(packets, sent.follow_up),
+  }
+}
+
+spec fn outgoing_of(packets: Map<PacketId, Packet>, packet_id: PacketId?) -> Outgoing? {
+  packet = try packets.get(try packet_id)
+  Outgoing { to: packet.to, message: packet.message }
 }
 
 // Frees a packet that won't be delivered again.
