@@ -19,6 +19,9 @@
    `--runs`, and with any of the three line endings.
 9. Expectations only watch. They never change what happens in a run or when it ends, and they only
    add to the end of what's printed. One is reported as held exactly when it held in every run.
+10. No message makes a node lose its ballot, or the promises and acceptances that it has counted for
+    its current step, unless it learns the cab, finishes that step, or proposes a cab that it has
+    just taken over.
 
 ## Other rules
 
